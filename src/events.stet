@@ -1,0 +1,70 @@
+// The routes for the demand-response events that the grid operator calls.
+import error
+import json { Json }
+import zone { Zone }
+import server/http { Created, Reply, Request, Response }
+import server/verbs { Verbs }
+import ./access { Operator }
+import ./local_time { ZoneName }
+import ./quarter_hours { QuarterHour, Span }
+import ./state { database, Event, Name }
+
+pub fn add_routes(edit router: http.Router<Text>) { router.write("POST /events", create) }
+
+data EventResponse is Json {
+  id: Text,
+  name: Text,
+  time_zone: Text,
+  start: Text,
+  end: Text,
+  interval_count: Int,
+}
+
+fn describe(id: Str, event: Event) -> EventResponse {
+  event_zone = local_time.zone_named(event.time_zone)
+  EventResponse {
+    id,
+    name: event.name,
+    time_zone: event.time_zone,
+    start: local_time.write(event.span.starts_at(), event_zone),
+    end: local_time.write(event.span.ends_at(), event_zone),
+    interval_count: event.span.size(),
+  }
+}
+
+data NewEvent is Json { name: Name, time_zone: ZoneName, start: Text, end: Text }
+
+fn create(operator: Operator, request: Request, new: NewEvent) -> Response {
+  event = Event { name: new.name, time_zone: new.time_zone, span: new.span() }
+  database.write(request, operator.caller, (state, tx) => {
+    id = tx.new_id()
+    state.events.insert(id, event)
+    Created(describe(id, event)).respond()
+  })
+}
+
+fn NewEvent.span(self) -> Span {
+  event_zone = local_time.zone_named(@time_zone)
+  first = read_boundary("start", @start, event_zone)
+  end = read_boundary("end", @end, event_zone)
+  if end <= first { fail invalid("end", "must be after the start") }
+  if end - first > quarter_hours.max_per_event {
+    fail invalid("end", "must be within {quarter_hours.max_per_event} quarter-hours of the start")
+  }
+
+  Span { first, end }
+}
+
+fn read_boundary(field: Str, text: Str, event_zone: Zone) -> QuarterHour {
+  match local_time.read(text, event_zone) {
+    some(:unique(moment)) =>
+      error.check_field(field, quarter_hours.starting_at(moment), "must be on a quarter-hour")
+    some(:ambiguous(_, _)) => fail invalid(field, "happens twice that day, so add its UTC offset")
+    some(:skipped(_, _)) => fail invalid(field, "is skipped when the clocks go forward")
+    none => fail invalid(field, "must be a time such as 2027-07-14T15:00")
+  }
+}
+
+fn invalid(field: Str, take reason: error.Sentence) -> error.Error {
+  error.with_field(error.new_with_cause(400, reason, :invalid), field)
+}

@@ -1,0 +1,98 @@
+// These tests run the real server on a simulated network, disk and clock, from 1 March 2027.
+import json
+import server/access_test { Customer }
+import server/request_search
+import server/scenarios { Reply, TestClient, anonymous, as_user, kill, start }
+
+with scenarios
+
+fn with_server(scenario: fn()) {
+  scenarios.run(main, settings: ["OPERATOR_NAME=grid", "OPERATOR_PASSWORD=grid password"], scenario)
+}
+
+fn sign_up(name: Str) -> TestClient {
+  as_user(name).with_login(anonymous().post("/join", "name={name}&password={name}+password", :form))
+}
+
+fn log_in(name: Str) -> TestClient {
+  as_user(name)
+    .with_login(anonymous().post("/login", "name={name}&password={name}+password", :form))
+}
+
+fn call_event(
+  client: TestClient,
+  from: Str,
+  to: Str,
+  time_zone: Str = "America/New_York",
+) -> Reply {
+  event = json.object().put("name", "Peak").put("time_zone", time_zone)
+  client.post("/events", event.put("start", from).put("end", to).finish())
+}
+
+// ## Events
+
+test "a whole day has 96 quarter-hours, or 100 or 92 when the clocks change" {
+  with_server(() => {
+    grid = log_in("grid")
+    expect call_event(grid, "2026-07-14T00:00", "2026-07-15T00:00").int_at("interval_count") == 96
+    expect call_event(grid, "2026-03-08T00:00", "2026-03-09T00:00").int_at("interval_count") == 92
+
+    fall_back = call_event(grid, "2026-11-01T00:00", "2026-11-02T00:00")
+    expect fall_back.int_at("interval_count") == 100
+    expect fall_back.text_at("start") == "2026-11-01T00:00:00-04:00"
+    expect fall_back.text_at("end") == "2026-11-02T00:00:00-05:00"
+
+    // These clocks go back by only half an hour.
+    island = call_event(grid, "2026-04-05T00:00", "2026-04-06T00:00", "Australia/Lord_Howe")
+    expect island.int_at("interval_count") == 98
+  })
+}
+
+test "an event has to start and end on quarter-hours that aren't in doubt" {
+  with_server(() => {
+    grid = log_in("grid")
+    for (from, to, field) in [
+      ("noon", "2026-07-14T16:00", "start"),
+      ("2026-07-14T15:05", "2026-07-14T16:00", "start"),
+      ("2026-07-14T15:00", "2026-07-14T16:00:00.001", "end"),
+      ("2026-07-14T15:00", "2026-07-14T15:00", "end"),
+      ("2026-07-01T00:00", "2026-08-01T06:15", "end"),
+      ("2026-11-01T01:30", "2026-11-01T04:00", "start"),
+      ("2026-03-08T00:00", "2026-03-08T02:30", "end"),
+    ] {
+      reply = call_event(grid, from, to)
+      expect reply.status() == 400 and reply.text_at("field") == field
+    }
+
+    expect call_event(grid, "2026-07-14T15:00", "2026-07-14T16:00", "Mars").status() == 400
+    expect call_event(grid, "2026-07-01T00:00", "2026-08-01T06:00").int_at("interval_count") == 3000
+    second_pass = call_event(grid, "2026-11-01T01:30-05:00", "2026-11-01T02:00")
+    expect second_pass.int_at("interval_count") == 2
+  })
+}
+
+test "only the operator calls an event" {
+  with_server(() => {
+    expect call_event(sign_up("ann"), "2026-07-14T15:00", "2026-07-14T16:00").status() == 403
+    expect call_event(anonymous(), "2026-07-14T15:00", "2026-07-14T16:00").status() == 401
+  })
+}
+
+// ## Every route
+
+fn set_up_customer(name: Str) -> Customer {
+  (manager, grid) = (sign_up(name), log_in("grid"))
+  _ = call_event(grid, "2026-07-14T15:00", "2026-07-14T16:00")
+  Customer { people: [manager], staff: [grid], staff_only: ["POST /events"] }
+}
+
+test "each route keeps customers apart" {
+  set_time_limit(5m)
+  access_test.run(with_server, set_up_customer)
+}
+
+// This sends thousands of generated requests, and fails if one breaks a rule in state.stet, causes
+// a panic or gets a 500.
+test "no sequence of requests breaks a rule" (seed: request_search.Seed) {
+  request_search.run(with_server, seed, set_up_customer)
+}
