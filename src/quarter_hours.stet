@@ -32,3 +32,5 @@ pub fn Span.size(self) -> Size { @end - @first }
 pub fn Span.starts_at(self) -> Moment { start_of(@first) }
 
 pub fn Span.ends_at(self) -> Moment { start_of(@end) }
+
+pub fn Span.has(self, quarter_hour: QuarterHour) -> Bool { @first <= quarter_hour < @end }
