@@ -2,14 +2,19 @@
 import error
 import json { Json }
 import zone { Zone }
-import server/http { Created, Reply, Request, Response }
+import server/http { Created, Reply, Request, Response, SignedIn }
 import server/verbs { Verbs }
 import ./access { Operator }
 import ./local_time { ZoneName }
+import ./paging { Page, Wanted }
 import ./quarter_hours { QuarterHour, Span }
 import ./state { database, Event, Name }
 
-pub fn add_routes(edit router: http.Router<Text>) { router.write("POST /events", create) }
+pub fn add_routes(edit router: http.Router<Text>) {
+  router.write("POST /events", create)
+  router.read("GET /events", list)
+  router.read("GET /events/:event", show)
+}
 
 data EventResponse is Json {
   id: Text,
@@ -30,6 +35,18 @@ fn describe(id: Str, event: Event) -> EventResponse {
     end: local_time.write(event.span.ends_at(), event_zone),
     interval_count: event.span.size(),
   }
+}
+
+// The newest come first.
+fn list(_: SignedIn<Text>, request: Request, wanted: Wanted) -> Page<EventResponse> {
+  database.read(request, state => {
+    rows = state.events.all().reversed()
+    paging.of(rows.page(wanted.from, wanted.limit, (id, event) => some(describe(id, event))))
+  })
+}
+
+fn show(_: SignedIn<Text>, event: Str) -> EventResponse {
+  describe(event, error.found(database.state().events.get(event)))
 }
 
 data NewEvent is Json { name: Name, time_zone: ZoneName, start: Text, end: Text }

@@ -78,6 +78,21 @@ test "only the operator calls an event" {
   })
 }
 
+test "any member can page through the events, newest first" {
+  with_server(() => {
+    (grid, ann) = (log_in("grid"), sign_up("ann"))
+    older = call_event(grid, "2026-07-14T15:00", "2026-07-14T16:00")
+    newer = call_event(grid, "2026-07-15T15:00", "2026-07-15T16:00")
+
+    page = ann.get("/events?limit=1")
+    expect page.json_at("items") == "[{newer.body}]"
+    expect ann.get("/events?from={page.text_at("next")}").json_at("items") == "[{older.body}]"
+    expect ann.get("/events/{older.text_at("id")}").body == older.body
+    expect ann.get("/events/unknown").status() == 404
+    expect anonymous().get("/events").status() == 401
+  })
+}
+
 // ## Every route
 
 fn set_up_customer(name: Str) -> Customer {
@@ -88,7 +103,7 @@ fn set_up_customer(name: Str) -> Customer {
 
 test "each route keeps customers apart" {
   set_time_limit(5m)
-  access_test.run(with_server, set_up_customer)
+  access_test.run(with_server, set_up_customer, [:shared("GET /events/*")])
 }
 
 // This sends thousands of generated requests, and fails if one breaks a rule in state.stet, causes
