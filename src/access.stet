@@ -1,6 +1,40 @@
-// Who may do what. Handlers don't test the caller themselves.
-import server/verbs
+// Who may do what. Handlers look inside rows only through these functions, and don't test the
+// caller themselves.
+//
+// The operator calls events and registers facilities. Auditors see everything and change nothing.
+// Any other member sees the events, and the facilities that they manage.
 
+import error
+import server/http { SignedIn }
+import server/private_rows { Reader }
+import server/verbs
+import ./state { Facility, State }
+
+pub const auditor_role = 1
 pub const operator_role = 2
 
 pub type Operator = verbs.HasRole<Text, operator_role>
+
+pub fn sees_every_facility(caller: SignedIn<Text>) -> Bool { caller.role >= auditor_role }
+
+// The right to see one facility's rows.
+pub check Viewer { reader: Reader }
+
+// Someone else's facility gets 404, as if it didn't exist.
+pub fn viewer_for(state: State, caller: SignedIn<Text>, facility_id: Str) -> Viewer {
+  claim if succeeds {
+    result.reader.owner == facility_id
+      and (caller.role >= auditor_role or state.managers.row(facility_id) == caller.id)
+  }
+
+  manager_id = error.found(state.managers.get(facility_id))
+  if manager_id != caller.id and not sees_every_facility(caller) { fail error.not_found() }
+  Viewer { reader: private_rows.read_as(facility_id) }
+}
+
+pub fn Viewer.facility_id(self) -> Str { @reader.owner }
+
+pub fn facility(state: State, viewer: Viewer) -> Facility {
+  stored = error.found(state.facilities.get(viewer.facility_id()))
+  error.found(stored.read(viewer.reader))
+}

@@ -8,15 +8,22 @@ import server/auth
 import server/config
 import server/http
 import server/members
+import server/private_rows
 import server/saved_state
 import ./access
 import ./accounts
 import ./events
+import ./facilities
 import ./state { database }
+
+// With the claim on `viewer_for`, this shows that a facility's rows are only opened for its
+// manager, an auditor or the operator.
+claim never uses private_rows.read_as except [access.viewer_for]
 
 fn add_routes(edit router: http.Router<Text>) {
   accounts.add_routes(edit router)
   events.add_routes(edit router)
+  facilities.add_routes(edit router)
   router.health("/healthz", () => true)
 }
 

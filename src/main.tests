@@ -93,12 +93,62 @@ test "any member can page through the events, newest first" {
   })
 }
 
+// ## Facilities
+
+fn details(
+  manager: Str,
+  baseline_wh: Int = 1000,
+  amounts: Int = 96,
+  time_zone: Str = "America/New_York",
+) -> Text {
+  facility = json.object().put("name", "{manager}'s mill").put("time_zone", time_zone)
+  facility.put("manager", manager).put("baseline_wh", List.filled(amounts, baseline_wh)).finish()
+}
+
+// Registers a facility whose baseline is always 1,000 Wh, and returns its path.
+fn register(grid: TestClient, manager: Str) -> Text {
+  "/facilities/{grid.post("/facilities", details(manager)).text_at("id")}"
+}
+
+test "a facility is seen by its manager and the operator, and changed only by the operator" {
+  with_server(() => {
+    (grid, ann, bo) = (log_in("grid"), sign_up("ann"), sign_up("bo"))
+    mill = register(grid, "ann")
+    expect ann.get(mill).body == details("ann") and grid.get(mill).body == details("ann")
+    expect ann.get("/facilities").text_at("items.0.name") == "ann's mill"
+    expect grid.get("/facilities").int_at("items.size") == 1
+    expect bo.get(mill).status() == 404 and bo.get("/facilities").int_at("items.size") == 0
+    expect ann.put(mill, details("ann", 9000)).status() == 403
+
+    expect grid.put(mill, details("bo", 9000)).status() == 204
+    expect bo.get(mill).body == details("bo", 9000)
+    expect ann.get(mill).status() == 404 and ann.get("/facilities").int_at("items.size") == 0
+  })
+}
+
+test "a facility needs a member to manage it, and a whole day's baseline" {
+  with_server(() => {
+    (grid, _) = (log_in("grid"), sign_up("ann"))
+    expect grid.post("/facilities", details("nobody")).text_at("field") == "manager"
+    expect grid.post("/facilities", details("ann", amounts: 95)).text_at("field") == "baseline_wh"
+    expect grid.post("/facilities", details("ann", -1)).status() == 400
+    expect grid.put("/facilities/unknown", details("ann")).status() == 404
+  })
+}
+
 // ## Every route
 
 fn set_up_customer(name: Str) -> Customer {
-  (manager, grid) = (sign_up(name), log_in("grid"))
+  (manager, spare, grid) = (sign_up(name), log_in(name), log_in("grid"))
   _ = call_event(grid, "2026-07-14T15:00", "2026-07-14T16:00")
-  Customer { people: [manager], staff: [grid], staff_only: ["POST /events"] }
+  mill = register(grid, name)
+  _ = grid.put(mill, details(name, 2000))
+  Customer {
+    people: [manager],
+    staff: [grid],
+    staff_only: ["POST /events", "POST /facilities", "PUT /facilities/:facility"],
+    leavers: [(spare, spare.new_request("POST", "/logout", ""))],
+  }
 }
 
 test "each route keeps customers apart" {

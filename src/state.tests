@@ -20,3 +20,11 @@ test "only the operator changes the events" {
   expect is_allowed("grid", role, state => state.events.put("new", event_during(8, 9)))
     == (role == 2)
 }
+
+test "only the operator changes a facility or its manager" {
+  role = each(0..=2)
+  facility = Facility { name: "Mill", time_zone: "UTC", baseline_wh: List.filled(96, 1) }
+  expect is_allowed("ann", role, state => state.facilities.put("mill", Private("mill", facility)))
+    == (role == 2)
+  expect is_allowed("ann", role, state => state.managers.put("mill", "bo")) == (role == 2)
+}

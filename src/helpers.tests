@@ -1,0 +1,25 @@
+import time
+import zone { Zone }
+import ./local_time
+import ./quarter_hours { QuarterHour, Span }
+
+// Its clocks went forward on 8 March 2026, and back on 1 November.
+pub fn new_york() -> Zone { local_time.zone_named("America/New_York") }
+
+pub fn moment(text: Str) -> Moment { time.parse(text) else panic("that isn't RFC 3339") }
+
+pub fn quarter_hour(text: Str) -> QuarterHour {
+  quarter_hours.starting_at(moment(text)) else panic("that isn't on a quarter-hour")
+}
+
+pub fn span(from: Str, to: Str) -> Span {
+  Span { first: quarter_hour(from), end: quarter_hour(to) }
+}
+
+pub fn fall_back_day() -> Span {
+  span("2026-11-01T00:00:00-04:00", "2026-11-02T00:00:00-05:00")
+}
+
+pub fn spring_forward_day() -> Span {
+  span("2026-03-08T00:00:00-05:00", "2026-03-09T00:00:00-04:00")
+}
