@@ -23,3 +23,15 @@ pub fn fall_back_day() -> Span {
 pub fn spring_forward_day() -> Span {
   span("2026-03-08T00:00:00-05:00", "2026-03-09T00:00:00-04:00")
 }
+
+// An interval file with a row for each of the span's quarter-hours, as `pattern` writes them in New
+// York.
+pub fn meter_file(covered: Span, pattern: Str = "%F %R", used_wh: fn(Int) -> Int) -> Text {
+  var file = "start,wh\n"
+  local_zone = new_york()
+  for i in 0..covered.size() {
+    file.add("{local_zone.format(pattern, covered.starts_at() + 15m * i)},{used_wh(i)}\n")
+  }
+
+  file
+}
