@@ -1,6 +1,9 @@
 // Quarter-hours are counted in elapsed time, and not on a local clock. A day on which the clocks
 // change then needs no special case: it just has 92 or 100 of them between its two midnights.
 
+import zone { Zone }
+import ./local_time
+
 pub const length = 15m
 
 // A quarter-hour, as the number of them between the start of 1970 and its own start. The range
@@ -19,6 +22,11 @@ pub fn start_of(quarter_hour: QuarterHour) -> Moment {
   claim result.micros() == quarter_hour * 15 * 60 * 1_000_000
 
   Moment.from_seconds(quarter_hour * 900)
+}
+
+// People know a quarter-hour by the local time at which it starts.
+pub fn label(quarter_hour: QuarterHour, local_zone: Zone) -> Text {
+  local_time.write(start_of(quarter_hour), local_zone)
 }
 
 // A little over 31 days.

@@ -1,0 +1,93 @@
+import random
+import ./helpers { fall_back_day, meter_file, new_york, span }
+
+fn intervals(content: Str, name: Str = "meter.csv") -> Upload {
+  Upload { kind: :intervals, name, content: copy content.bytes }
+}
+
+fn log_of(row: Str) -> Upload {
+  Upload { kind: :log, name: "log.csv", content: concat(["shed,restored\n", row]) }
+}
+
+fn good_log() -> Upload { log_of("2026-11-01 00:00,2026-11-02 00:00") }
+
+// The event is all of the fall-back day, and the baseline is always 1,000 Wh.
+fn verdict_on(uploads: [Upload]) -> Verdict {
+  assess(uploads, fall_back_day(), List.filled(96, 1000), new_york())
+}
+
+fn rejection_of(uploads: [Upload]) -> Rejection {
+  :rejected(rejection) = verdict_on(uploads) else panic("it was accepted")
+  rejection
+}
+
+test "a meter that knows only 96 quarter-hours misses the repeated hour" {
+  var file = "start,wh\n"
+  for i in 0..96 {
+    file.add("2026-11-01 {(i / 4).zero_pad(2)}:{(i % 4 * 15).zero_pad(2)},1\n")
+  }
+
+  expect rejection_of([intervals(file), good_log()]).missing
+    == ["00", "15", "30", "45"].map(minute => "2026-11-01T01:{minute}:00-05:00")
+}
+
+test "files that overlap are told which lines clash" {
+  morning = meter_file(span("2026-11-01T00:00:00-04:00", "2026-11-01T12:15:00-05:00"), _ => 1)
+  evening = meter_file(span("2026-11-01T12:00:00-05:00", "2026-11-02T06:00:00-05:00"), _ => 1)
+  rejection = rejection_of([intervals(morning, "am.csv"), good_log(), intervals(evening, "pm.csv")])
+  places = [Place { file: 1, name: "am.csv", line: 54 }, Place { file: 3, name: "pm.csv", line: 2 }]
+  expect rejection.doubled
+    == [Doubled { start: "2026-11-01T12:00:00-05:00", count: 2, readings: copy places }]
+  expect rejection.missing == []
+}
+
+test "channels that cover the same day are doubled, and not added together" {
+  channels = List.filled(12, intervals(meter_file(fall_back_day(), _ => 1)))
+  doubled = rejection_of(channels + [good_log()]).doubled
+  expect doubled.size == 100
+    and doubled.all(entry => entry.count == 12 and entry.readings.size == 10)
+}
+
+test "a period outside the event is listed along with the missing intervals" {
+  rejection = rejection_of([log_of("2026-10-31 23:59,2026-11-01 03:00")])
+  expect rejection.missing.size == 100
+  expect rejection.outside_event == [
+    Outside { line: 2, shed: "2026-10-31T23:59:00-04:00", restored: "2026-11-01T03:00:00-05:00" },
+  ]
+}
+
+test "every unreadable file is named, even if the others cover the event" {
+  whole_day = intervals(meter_file(fall_back_day(), _ => 1))
+  unreadable = rejection_of([whole_day, intervals("start,wh\nsoon,1"), log_of("")]).unreadable
+  expect unreadable.map(entry => (entry.file, entry.line)) == [(2, 2), (3, 1)]
+}
+
+// Each of the day's rows is dealt to one of three files, and one may be dropped or sent twice.
+test "the verdict matches a plain count, however the rows are shared out" (
+  seed: u64,
+  dropped: u8?,
+  repeated: u8?,
+) {
+  var rng = random.new(seed), files = List<Text>.filled(3, "start,wh\n"), expected_wh = 0
+  var missing = List<Text>(), doubled = List<Text>()
+  for i in 0..100 {
+    (hour, offset) = if i < 8 { (i / 4, "-04:00") } else { (i / 4 - 1, "-05:00") }
+    start = "2026-11-01T{hour.zero_pad(2)}:{(i % 4 * 15).zero_pad(2)}:00{offset}"
+    used_wh = rng.below(2000)
+    if used_wh < 1000 { expected_wh += 1000 - used_wh }
+
+    copies = if dropped == u8(i) { 0 } else if repeated == u8(i) { 2 } else { 1 }
+    for _ in 0..copies { files[rng.below(3)].add("{start},{used_wh}\n") }
+    if copies == 0 { missing.push(start) }
+    if copies == 2 { doubled.push(start) }
+  }
+
+  match verdict_on(files.map(file => intervals(file)) + [good_log()]) {
+    :accepted(settled) =>
+      expect missing == [] and doubled == [] and settled.reduction_wh == expected_wh
+    :rejected(rejection) => {
+      expect missing.size + doubled.size > 0
+      expect rejection.missing == missing and rejection.doubled.map(entry => entry.start) == doubled
+    }
+  }
+}
