@@ -8,7 +8,7 @@ import error
 import server/http { SignedIn }
 import server/private_rows { Reader }
 import server/verbs
-import ./state { Facility, State }
+import ./state { Claim, Facility, State }
 
 pub const auditor_role = 1
 pub const operator_role = 2
@@ -32,9 +32,26 @@ pub fn viewer_for(state: State, caller: SignedIn<Text>, facility_id: Str) -> Vie
   Viewer { reader: private_rows.read_as(facility_id) }
 }
 
+// Like `viewer_for`, for someone who wants to make a claim.
+pub fn claimant_for(state: State, caller: SignedIn<Text>, facility_id: Str) -> Viewer {
+  claim succeeds == (state.managers.row(facility_id) == caller.id)
+
+  viewer = viewer_for(state, caller, facility_id)
+  if state.managers.get(facility_id) != caller.id {
+    fail error.forbidden("Only the facility's manager can claim for it.")
+  }
+
+  viewer
+}
+
 pub fn Viewer.facility_id(self) -> Str { @reader.owner }
 
 pub fn facility(state: State, viewer: Viewer) -> Facility {
   stored = error.found(state.facilities.get(viewer.facility_id()))
+  error.found(stored.read(viewer.reader))
+}
+
+pub fn accepted_claim(state: State, viewer: Viewer, event_id: Str) -> Claim {
+  stored = error.found(state.claims.get((viewer.facility_id(), event_id)))
   error.found(stored.read(viewer.reader))
 }

@@ -4,16 +4,20 @@
 import cores
 import settings
 import system
+import server/attachments
 import server/auth
 import server/config
 import server/http
 import server/members
 import server/private_rows
 import server/saved_state
+import server/slots
 import ./access
 import ./accounts
+import ./claims
 import ./events
 import ./facilities
+import ./records
 import ./state { database }
 
 // With the claim on `viewer_for`, this shows that a facility's rows are only opened for its
@@ -24,11 +28,18 @@ fn add_routes(edit router: http.Router<Text>) {
   accounts.add_routes(edit router)
   events.add_routes(edit router)
   facilities.add_routes(edit router)
+  claims.add_routes(edit router)
+  records.add_routes(edit router)
   router.health("/healthz", () => true)
 }
 
 fn sign_in(request: http.SignInRequest) -> auth.SignIn<Text> {
   members.identify_caller(request, database.members())
+}
+
+// The quota is each facility's. Its files are never deleted, so it has to last.
+const store_options = saved_state.Options {
+  files: attachments.Options { max_bytes_per_owner: 16 << 30 },
 }
 
 fn main() {
@@ -39,7 +50,7 @@ fn main() {
 
   // Check the settings first, since opening the data may upgrade it, and that can't be undone.
   http_config.validate(host)
-  with saved_state.Store = database.open() {
+  with saved_state.Store = database.open(store_options), slots.Slots = slots.SlotTable.new() {
     members.add_admin_from_env("OPERATOR_NAME", "OPERATOR_PASSWORD", database, access.operator_role)
     cores.each(config.core_count(port), _ => {
       http.serve(

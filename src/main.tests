@@ -1,8 +1,10 @@
 // These tests run the real server on a simulated network, disk and clock, from 1 March 2027.
 import json
+import multipart
 import server/access_test { Customer }
 import server/request_search
 import server/scenarios { Reply, TestClient, anonymous, as_user, kill, start }
+import ./helpers
 
 with scenarios
 
@@ -136,13 +138,116 @@ test "a facility needs a member to manage it, and a whole day's baseline" {
   })
 }
 
+// ## Claims
+
+fn upload(client: TestClient, path: Str, interval_files: [Text], log: Str) -> Reply {
+  parts =
+    interval_files.map(file => multipart.Part.file("intervals", "meter.csv", "text/csv", file))
+  form = multipart.encode(parts + [:file("log", "log.csv", "text/csv", log)]) catch e {
+    panic("{e}")
+  }
+
+  client.with_header("content-type", form.content_type).call_with_bytes("POST", path, form.body)
+}
+
+// Calls an event, and returns the path of the facility's claim for it.
+fn claim_path(
+  grid: TestClient,
+  facility: Str,
+  from: Str = "2026-07-14T15:00",
+  to: Str = "2026-07-14T16:00",
+) -> Text {
+  "{facility}/claims/{call_event(grid, from, to).text_at("id")}"
+}
+
+const july_log = "equipment,shed,restored\nChiller,2026-07-14 15:30,2026-07-14 16:00\n"
+
+// In each quarter-hour of 14 July, the facility used 600 Wh.
+fn july_file() -> Text {
+  helpers.meter_file(
+    helpers.span("2026-07-14T00:00:00-04:00", "2026-07-15T00:00:00-04:00"),
+    _ => 600,
+  )
+}
+
+fn claim_july(client: TestClient, path: Str) -> Reply {
+  upload(client, path, [july_file()], july_log)
+}
+
+test "a claim for a whole day is accepted when the clocks change, and survives a crash" {
+  (day, from, to, size) = each(
+    (helpers.fall_back_day(), "2026-11-01T00:00", "2026-11-02T00:00", 100),
+    (helpers.spring_forward_day(), "2026-03-08T00:00", "2026-03-09T00:00", 92),
+  )
+  with_server(() => {
+    (grid, ann) = (log_in("grid"), sign_up("ann"))
+    path = claim_path(grid, register(grid, "ann"), from, to)
+    file = helpers.meter_file(day, i => if i == 0 { 5000 } else { 990 })
+    reply = upload(ann, path, [file], "shed,restored\n{from},{to}")
+    expect reply.status() == 201 and reply.int_at("interval_count") == size
+    expect reply.int_at("reduction_wh") == (size - 1) * 10
+    expect reply.text_at("submitted_by") == "ann" and reply.int_at("files.0.bytes") == file.size
+
+    kill()
+    start([])
+    expect ann.get(path).body == reply.body
+  })
+}
+
+test "a rejected claim lists its faults, isn't kept, and can be sent again" {
+  with_server(() => {
+    (grid, ann) = (log_in("grid"), sign_up("ann"))
+    path = claim_path(grid, register(grid, "ann"))
+    file = july_file().replace("15:15", "15:30")
+    reply = upload(ann, path, [file], july_log.replace("16:00", "16:01"))
+    expect reply.status() == 422 and reply.text_at("error") == "claim_rejected"
+    expect reply.json_at("missing") == `["2026-07-14T15:15:00-04:00"]`
+    expect reply.text_at("doubled.0.start") == "2026-07-14T15:30:00-04:00"
+    expect reply.text_at("outside_event.0.restored") == "2026-07-14T16:01:00-04:00"
+    expect ann.get(path).status() == 404
+    expect ann.post(path, `{}`).status() == 415
+    expect claim_july(ann, path).int_at("reduction_wh") == 1600
+  })
+}
+
+test "only the manager claims, and only once the event is over" {
+  with_server(() => {
+    (grid, ann, bo) = (log_in("grid"), sign_up("ann"), sign_up("bo"))
+    mill = register(grid, "ann")
+    path = claim_path(grid, mill)
+    expect claim_july(bo, path).status() == 404 and claim_july(grid, path).status() == 403
+    expect claim_july(ann, "{mill}/claims/unknown").status() == 404
+
+    under_way = claim_path(grid, mill, "2027-03-01T09:00Z", "2027-03-01T09:15Z")
+    expect claim_july(ann, under_way).text_at("error") == "event_not_over"
+  })
+}
+
+test "a facility can't claim the same time twice, even through another event" {
+  with_server(() => {
+    (grid, ann) = (log_in("grid"), sign_up("ann"))
+    (mill, dairy) = (register(grid, "ann"), register(grid, "ann"))
+    path = claim_path(grid, mill)
+    expect claim_july(ann, path).status() == 201
+    expect claim_july(ann, path).text_at("error") == "already_claimed"
+    overlapping = claim_path(grid, mill, "2026-07-14T15:30", "2026-07-14T17:00")
+    expect claim_july(ann, overlapping).text_at("error") == "already_claimed"
+
+    expect claim_july(ann, path.replace(mill, dairy)).status() == 201
+    next_hour = claim_path(grid, mill, "2026-07-14T16:00", "2026-07-14T17:00")
+    expect upload(ann, next_hour, [july_file()], "shed,restored\n2026-07-14 16:00,2026-07-14 17:00")
+        .status()
+      == 201
+  })
+}
+
 // ## Every route
 
 fn set_up_customer(name: Str) -> Customer {
   (manager, spare, grid) = (sign_up(name), log_in(name), log_in("grid"))
-  _ = call_event(grid, "2026-07-14T15:00", "2026-07-14T16:00")
   mill = register(grid, name)
   _ = grid.put(mill, details(name, 2000))
+  _ = upload(manager, claim_path(grid, mill), [july_file()], july_log.replace("Chiller", name))
   Customer {
     people: [manager],
     staff: [grid],

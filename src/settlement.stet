@@ -1,4 +1,5 @@
 // Decides whether a claim is accepted, and what reduction it has earned.
+import server/store
 import ./quarter_hours { QuarterHour, Span }
 
 // The energy used in one quarter-hour. The limit is a load of 4 terawatts.
@@ -73,6 +74,7 @@ pub data Interval { reading: Reading, baseline_wh: WattHours, reduction_wh: Watt
 
 // Only `settle` can make one, so no other code can accept a claim or change what it has earned.
 pub type Settlement { pub readonly intervals: List<Interval>, pub readonly reduction_wh: Int }
+pub Settlement is store.Row
 
 pub type Outcome = accepted(Settlement) | rejected(Faults)
 

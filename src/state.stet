@@ -1,12 +1,15 @@
 // The stored data, and the rules that it follows. Rows are kept in memory, and each change is
 // synced to a log on disk before its response is sent.
+import server/attachments
 import server/private_rows { Private }
 import server/saved_state { Tx }
 import server/store
 import ./access
 import ./baseline { Baseline }
+import ./claim_form { FileName, Kind }
 import ./local_time { ZoneName }
-import ./quarter_hours { Span }
+import ./quarter_hours { QuarterHour, Span }
+import ./settlement { Settlement }
 
 pub type Name = Text where 1 <= it.size <= 200
 
@@ -22,6 +25,32 @@ pub ManagerIndexes is store.Indexes<Text, Text> {
   fn add_keys(edit self, _facility_id: Text, member_id: Text) { @member.add(member_id) }
 }
 
+pub data KeptFile { kind: Kind, name: FileName, stored: attachments.File }
+
+// An accepted claim. It has all that its sheet shows, so a later change to the facility can't
+// alter that. `submitted_by` is the manager's name.
+pub data Claim {
+  accepted_at: Moment,
+  submitted_by: Text,
+  time_zone: ZoneName,
+  settlement: Settlement,
+  files: List<KeptFile>,
+}
+
+// The ids of a claim's facility and its event.
+pub type ClaimKey = (Text, Text)
+
+pub data ClaimIndexes { credited: store.Index<(Text, QuarterHour)> }
+
+pub ClaimIndexes is store.Indexes<ClaimKey, Private<Claim>> {
+  fn add_keys(edit self, key: ClaimKey, stored: Private<Claim>) {
+    // These are unique, so the store won't credit a facility twice even if two events overlap.
+    for interval in stored.read_for_index(@credited).settlement.intervals {
+      @credited.add_unique((key.0, interval.reading.quarter_hour))
+    }
+  }
+}
+
 // A `Private` row's owner is its facility's id, and only access.stet can look inside one.
 pub type State {
   pub events: store.Table<Text, Event> = store.Table(),
@@ -29,19 +58,27 @@ pub type State {
 
   // The id of the member who manages each facility.
   pub managers: store.Table<Text, Text, store.InMemory, ManagerIndexes> = store.Table(),
+
+  pub claims: store.Table<ClaimKey, Private<Claim>, store.InMemory, ClaimIndexes> = store.Table(),
 }
 
 pub State is store.Tables
 
 pub const database = saved_state.Database<State>.new()
 
+pub fn State.is_credited_during(self, facility_id: Str, event: Span) -> Bool {
+  credits = @claims.all_by(it => it.credited)
+  credits.from((facility_id, event.first)).before((facility_id, event.end)).limit(1).count() > 0
+}
+
 pub State is saved_state.Stored {
   keeps_members = true
+  keeps_files = true
 
   // This runs after every change, whichever route made it. If a rule is broken, nothing is saved.
   fn rules(before: State, after: State, edit tx: Tx) {
     // A new table won't compile until it's listed here.
-    State { events, facilities, managers } = after
+    State { events, facilities, managers, claims } = after
 
     by_operator = tx.role >= access.operator_role
     events_by_operator = events.all_changes(before.events, (_, _, _) => by_operator)
@@ -50,5 +87,15 @@ pub State is saved_state.Stored {
     facilities_by_operator = facilities.all_changes(before.facilities, (_, _, _) => by_operator)
       and managers.all_changes(before.managers, (_, _, _) => by_operator)
     tx.guard_rule("only the operator changes a facility or its manager", facilities_by_operator)
+
+    claims_are_final = claims.all_old_rows(before.claims, _ => false)
+    kept_final = tx.keeps_rule("an accepted claim is never changed or removed", claims_are_final)
+    proved require kept_final
+
+    claims_by_manager = claims.all_changes(before.claims, ((facility_id, _), _, stored) => {
+      managers.get(facility_id) == tx.user_id and stored?.owner == facility_id
+    })
+
+    tx.guard_rule("only its manager claims for a facility", claims_by_manager)
   }
 }

@@ -1,0 +1,121 @@
+// The route that takes a claim form, and keeps the claim if it's accepted.
+import error
+import json { Json }
+import server/attachments
+import server/http { Request, Response, SignedIn }
+import server/private_rows { Private }
+import server/rules
+import server/slots
+import server/verbs { Verbs }
+import ./access
+import ./assessment
+import ./claim_form { Upload }
+import ./local_time
+import ./quarter_hours { Span }
+import ./records
+import ./settlement { Settlement }
+import ./state { Claim, database, Facility, KeptFile, State }
+
+pub fn add_routes(edit router: http.Router<Text>) {
+  options = http.Options { max_body: claim_form.max_bytes, stream_body: true, time_limit: 30m }
+  router.with(options, group => {
+    group.write_stream("POST /facilities/:facility/claims/:event", submit)
+  })
+}
+
+// What a claim is settled against.
+data Terms { event: Span, facility: Facility }
+
+// Fails unless the caller may claim for this event now.
+fn terms_for(
+  state: State,
+  caller: SignedIn<Text>,
+  facility_id: Str,
+  event_id: Str,
+  now: Moment,
+) -> Terms {
+  viewer = access.claimant_for(state, caller, facility_id)
+  event = error.found(state.events.get(event_id)).span
+  if now < event.ends_at() {
+    fail error.conflict("The event isn't over.", code: "event_not_over")
+  }
+
+  if state.is_credited_during(facility_id, event) {
+    fail error.conflict("The facility already has a claim for that time.", code: "already_claimed")
+  }
+
+  Terms { event, facility: access.facility(state, viewer) }
+}
+
+// Each upload is held in memory until it's decided.
+const uploads_per_member = slots.Limit { name: "uploads", max_per_key: 4 }
+
+fn submit(
+  caller: SignedIn<Text>,
+  edit out: http.Stream,
+  facility: Str,
+  event: Str,
+  request: Request,
+) {
+  terms = terms_for(database.state(), caller, facility, event, Clock.now())
+  response = slots.try_run(uploads_per_member, caller.id, () => {
+    uploads = claim_form.receive(request.header("content-type"), () => out.next_chunk(request))
+    verdict = request.compute(() => {
+      local_zone = local_time.zone_named(terms.facility.time_zone)
+      assessment.assess(uploads, terms.event, terms.facility.baseline_wh, local_zone)
+    })
+
+    match verdict {
+      :accepted(settled) => keep(caller, facility, event, terms, uploads, settled)
+      :rejected(rejection) => http.json(422, json.encode(rejection))
+    }
+  }) else fail error.new(429, "You have too many uploads under way.", code: "busy")
+
+  out.send(response)
+}
+
+// Saves the files and the settlement in one change.
+fn keep(
+  caller: SignedIn<Text>,
+  facility_id: Str,
+  event_id: Str,
+  terms: Terms,
+  uploads: [Upload],
+  settled: Settlement,
+) -> Response {
+  contents = uploads.map(upload => upload.content[..])
+  folder = database.upload_folder()
+  summary = attachments.create_many(
+    rules.caller(caller),
+    facility_id,
+    folder,
+    contents,
+    database,
+    (state, tx, stored) => {
+      // Much can change during a slow upload, so everything is checked again.
+      if terms_for(state, caller, facility_id, event_id, tx.now) != terms {
+        fail error.conflict(
+          "The facility was changed during the upload, so send it again.",
+          code: "facility_changed",
+        )
+      }
+
+      accepted = Claim {
+        accepted_at: tx.now,
+        submitted_by: (tx.members.get(tx.user_id) else panic("the caller is a member")).name,
+        time_zone: terms.facility.time_zone,
+        settlement: settled,
+        files: List.filled_by(uploads.size, i => KeptFile {
+          kind: uploads[i].kind,
+          name: uploads[i].name,
+          stored: stored[i],
+        }),
+      }
+
+      state.claims.insert((facility_id, event_id), Private(facility_id, accepted))
+      records.summarize(event_id, accepted)
+    },
+  )
+
+  http.json_of(201, summary)
+}
