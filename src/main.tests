@@ -1,4 +1,5 @@
 // These tests run the real server on a simulated network, disk and clock, from 1 March 2027.
+import csv
 import json
 import multipart
 import server/access_test { Customer }
@@ -239,6 +240,79 @@ test "a facility can't claim the same time twice, even through another event" {
         .status()
       == 201
   })
+}
+
+// ## Records
+
+fn sheet_of(client: TestClient, path: Str) -> List<List<Text>> {
+  csv.rows(client.get("{path}/settlement.csv").body, ',') catch e { panic("{e}") }
+}
+
+test "the sheet traces each interval to its line, and a later baseline doesn't change it" {
+  with_server(() => {
+    (grid, ann) = (log_in("grid"), sign_up("ann"))
+    mill = register(grid, "ann")
+    path = claim_path(grid, mill, "2026-11-01T01:30-04:00", "2026-11-01T01:15-05:00")
+    files: List<Text> = [
+      "start,kwh\n2026-11-01T06:00Z,0.25",
+      "start,wh\n2026-11-01 01:15,7\n2026-11-01 01:30,900\n2026-11-01 01:45,1200",
+    ]
+    log = "shed,restored\n2026-11-01T05:30Z,2026-11-01T06:15Z"
+    expect upload(ann, path, files, log).int_at("reduction_wh") == 850
+
+    expect grid.put(mill, details("ann", 5, time_zone: "Asia/Tokyo")).status() == 204
+    expect sheet_of(ann, path).map(row => row.join(",")) == [
+      "start,baseline_wh,used_wh,reduction_wh,file,file_name,line",
+      "2026-11-01T01:30:00-04:00,1000,900,100,2,meter.csv,3",
+      "2026-11-01T01:45:00-04:00,1000,1200,0,2,meter.csv,4",
+      "2026-11-01T01:00:00-05:00,1000,250,750,1,meter.csv,2",
+    ]
+    expect ann.get("{mill}/claims").json_at("items") == "[{ann.get(path).body}]"
+  })
+}
+
+test "files come back byte for byte, and a file's name can't run as a formula" {
+  with_server(() => {
+    (grid, ann) = (log_in("grid"), sign_up("ann"))
+    path = claim_path(grid, register(grid, "ann"))
+    log = concat([
+      "\u{feff}equipment,shed,restored\r\nK",
+      [0xfc],
+      "hler,2026-07-14 15:00,2026-07-14 15:01",
+    ])
+    form = multipart.encode([
+      :file("log", "../../store/journal", "text/html", log),
+      :file("intervals", "=1+1", "text/csv", july_file()),
+    ]) catch e {
+      panic("{e}")
+    }
+
+    sender = ann.with_header("content-type", form.content_type)
+    expect sender.call_with_bytes("POST", path, form.body).text_at("files.0.kind") == "log"
+
+    expect grid.get("{path}/files/1").bytes() == log
+    expect grid.get("{path}/files/2").body == july_file()
+    expect ["0", "3"].all(number => grid.get("{path}/files/{number}").status() == 404)
+    expect sheet_of(grid, path)[1][5] == "'=1+1"
+  })
+}
+
+test "a facility's records go to its new manager, and nobody else" {
+  with_server(() => {
+    (grid, ann, bo) = (log_in("grid"), sign_up("ann"), sign_up("bo"))
+    mill = register(grid, "ann")
+    path = claim_path(grid, mill)
+    expect claim_july(ann, path).status() == 201
+
+    records = record_paths(mill, path)
+    expect records.all(at => ann.get(at).status() == 200 and bo.get(at).status() == 404)
+    expect grid.put(mill, details("bo")).status() == 204
+    expect records.all(at => ann.get(at).status() == 404 and bo.get(at).status() == 200)
+  })
+}
+
+fn record_paths(facility: Str, path: Str) -> List<Text> {
+  [facility, "{facility}/claims", path, "{path}/settlement.csv", "{path}/files/1"]
 }
 
 // ## Every route

@@ -1,13 +1,21 @@
 // The routes that show accepted claims, to their managers and to the auditors.
+import error
 import json { Json }
-import server/http { SignedIn }
+import server/attachments
+import server/http { Request, Response, SignedIn }
+import server/sheets
 import server/verbs { Verbs }
 import ./access
 import ./claim_form { Kind }
+import ./paging { Page, Wanted }
+import ./sheet
 import ./state { Claim, database, KeptFile }
 
 pub fn add_routes(edit router: http.Router<Text>) {
+  router.read("GET /facilities/:facility/claims", list)
   router.read("GET /facilities/:facility/claims/:event", show)
+  router.read("GET /facilities/:facility/claims/:event/settlement.csv", download_sheet)
+  router.stream("GET /facilities/:facility/claims/:event/files/:file", download_file)
 }
 
 pub data FileSummary { file: Int, kind: Kind, name: Text, bytes: Int, sha256: Text }
@@ -42,4 +50,33 @@ fn find(caller: SignedIn<Text>, facility_id: Str, event_id: Str) -> Claim {
 
 fn show(caller: SignedIn<Text>, facility: Str, event: Str) -> Summary {
   summarize(event, find(caller, facility, event))
+}
+
+fn list(caller: SignedIn<Text>, request: Request, facility: Str, wanted: Wanted) -> Page<Summary> {
+  database.read(request, state => {
+    viewer = access.viewer_for(state, caller, facility)
+    rows = state.claims.all().under(facility).reversed()
+    paging.of(rows.page(wanted.from, wanted.limit, ((_, event_id), _) => {
+      some(summarize(event_id, access.accepted_claim(state, viewer, event_id)))
+    }))
+  })
+}
+
+fn download_sheet(caller: SignedIn<Text>, facility: Str, event: Str) -> Response {
+  sheets.download("settlement-{event}.csv", sheet.of(find(caller, facility, event)))
+}
+
+type FileNumber = Int where it >= 1
+
+fn download_file(
+  caller: SignedIn<Text>,
+  edit out: http.Stream,
+  facility: Str,
+  event: Str,
+  file: FileNumber,
+  request: Request,
+) {
+  accepted = find(caller, facility, event)
+  kept = error.found(accepted.files.get(file - 1))
+  attachments.send(request, database.upload_folder(), kept.stored, "text/csv", kept.name, edit out)
 }
