@@ -7,13 +7,14 @@
 import error
 import server/http { SignedIn }
 import server/private_rows { Reader }
-import server/verbs
 import ./state { Claim, Facility, State }
 
+pub const member_role = 0
 pub const auditor_role = 1
 pub const operator_role = 2
 
-pub type Operator = verbs.HasRole<Text, operator_role>
+// main.stet makes the operator's role the one that counts as staff.
+pub type Operator = http.Staff<Text>
 
 pub fn sees_every_facility(caller: SignedIn<Text>) -> Bool { caller.role >= auditor_role }
 

@@ -53,7 +53,7 @@ data NewEvent is Json { name: Name, time_zone: ZoneName, start: Text, end: Text 
 
 fn create(operator: Operator, request: Request, new: NewEvent) -> Response {
   event = Event { name: new.name, time_zone: new.time_zone, span: new.span() }
-  database.write(request, operator.caller, (state, tx) => {
+  database.write(request, operator, (state, tx) => {
     id = tx.new_id()
     state.events.insert(id, event)
     Created(describe(id, event)).respond()

@@ -24,7 +24,7 @@ data Details is Json { name: Name, time_zone: ZoneName, manager: Text, baseline_
 data CreatedFacility is Json { id: Text }
 
 fn create(operator: Operator, request: Request, details: Details) -> Response {
-  database.write(request, operator.caller, (state, tx) => {
+  database.write(request, operator, (state, tx) => {
     id = tx.new_id()
     save(edit state, tx, id, details)
     Created(CreatedFacility { id }).respond()
@@ -32,7 +32,7 @@ fn create(operator: Operator, request: Request, details: Details) -> Response {
 }
 
 fn update(operator: Operator, request: Request, facility: Str, details: Details) -> Response {
-  database.write(request, operator.caller, (state, tx) => {
+  database.write(request, operator, (state, tx) => {
     if not state.facilities.has(facility) { fail error.not_found() }
     save(edit state, tx, facility, details)
     http.empty(204)

@@ -315,6 +315,27 @@ fn record_paths(facility: Str, path: Str) -> List<Text> {
   [facility, "{facility}/claims", path, "{path}/settlement.csv", "{path}/files/1"]
 }
 
+test "an auditor sees every record until they're dismissed, and changes nothing" {
+  with_server(() => {
+    (grid, ann, cy) = (log_in("grid"), sign_up("ann"), sign_up("cy"))
+    mill = register(grid, "ann")
+    path = claim_path(grid, mill)
+    expect cy.put("/auditors/cy", "").status() == 403
+    expect grid.put("/auditors/cy", "").status() == 204
+    expect claim_july(cy, path).status() == 403 and claim_july(ann, path).status() == 201
+
+    expect cy.get("/facilities").int_at("items.size") == 1
+    expect record_paths(mill, path).all(at => cy.get(at).status() == 200)
+    expect cy.put(mill, details("cy")).status() == 403
+      and cy.put("/auditors/ann", "").status() == 403
+
+    expect grid.delete("/auditors/cy").status() == 204
+    expect record_paths(mill, path).all(at => cy.get(at).status() == 404)
+    expect grid.put("/auditors/nobody", "").status() == 404
+    expect grid.delete("/auditors/grid").status() == 403
+  })
+}
+
 // ## Every route
 
 fn set_up_customer(name: Str) -> Customer {
@@ -322,10 +343,13 @@ fn set_up_customer(name: Str) -> Customer {
   mill = register(grid, name)
   _ = grid.put(mill, details(name, 2000))
   _ = upload(manager, claim_path(grid, mill), [july_file()], july_log.replace("Chiller", name))
+  auditor = sign_up("{name}-auditor")
+  _ = grid.put("/auditors/{name}-auditor", "")
   Customer {
     people: [manager],
-    staff: [grid],
-    staff_only: ["POST /events", "POST /facilities", "PUT /facilities/:facility"],
+    staff: [grid, auditor],
+    refused: [(auditor, "POST PUT DELETE /* except /join /login /logout")],
+    staff_only: ["POST /events", "POST /facilities", "PUT /facilities/:facility", "/auditors/*"],
     leavers: [(spare, spare.new_request("POST", "/logout", ""))],
   }
 }
