@@ -1,4 +1,4 @@
-// The route that takes a claim form, and keeps the claim if it's accepted.
+// The routes that open a claim form and take it back, keeping the claim if it's accepted.
 import error
 import json { Json }
 import server/attachments
@@ -9,6 +9,7 @@ import server/slots
 import server/verbs { Verbs }
 import ./access
 import ./assessment
+import ./baseline
 import ./claim_form { Upload }
 import ./local_time
 import ./quarter_hours { Span }
@@ -17,6 +18,8 @@ import ./settlement { Settlement }
 import ./state { Claim, database, Facility, KeptFile, State }
 
 pub fn add_routes(edit router: http.Router<Text>) {
+  router.read("GET /facilities/:facility/claims/:event/form", open_form)
+
   options = http.Options { max_body: claim_form.max_bytes, stream_body: true, time_limit: 30m }
   router.with(options, group => {
     group.write_stream("POST /facilities/:facility/claims/:event", submit)
@@ -45,6 +48,23 @@ fn terms_for(
   }
 
   Terms { event, facility: access.facility(state, viewer) }
+}
+
+data NeededInterval { start: Text, baseline_wh: Int }
+data BlankForm is Json { time_zone: Text, intervals: List<NeededInterval> }
+
+// Shows what the files have to cover. It saves nothing, so a claim can be sent without it.
+fn open_form(caller: SignedIn<Text>, facility: Str, event: Str) -> BlankForm {
+  terms = terms_for(database.state(), caller, facility, event, Clock.now())
+  local_zone = local_time.zone_named(terms.facility.time_zone)
+  baselines = baseline.during(terms.event, terms.facility.baseline_wh, local_zone)
+  BlankForm {
+    time_zone: terms.facility.time_zone,
+    intervals: List.filled_by(baselines.size, i => NeededInterval {
+      start: quarter_hours.label(terms.event.first + i, local_zone),
+      baseline_wh: baselines[i],
+    }),
+  }
 }
 
 // Each upload is held in memory until it's decided.

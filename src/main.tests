@@ -242,6 +242,25 @@ test "a facility can't claim the same time twice, even through another event" {
   })
 }
 
+test "the form lists the event's quarter-hours on the facility's own clock" {
+  with_server(() => {
+    (grid, ann) = (log_in("grid"), sign_up("ann"))
+    mill = register(grid, "ann")
+    expect grid.put(mill, details("ann", 700, time_zone: "America/Chicago")).status() == 204
+    path = claim_path(grid, mill)
+
+    form = ann.get("{path}/form")
+    expect form.int_at("intervals.size") == 4
+    expect form.json_at("intervals.0") == `{"start":"2026-07-14T14:00:00-05:00","baseline_wh":700}`
+
+    // The files are read by that clock too.
+    expect claim_july(ann, path).int_at("outside_event.size") == 1
+    log = "shed,restored\n2026-07-14 14:00,2026-07-14 15:00"
+    expect upload(ann, path, [july_file()], log).int_at("reduction_wh") == 400
+    expect ann.get("{path}/form").text_at("error") == "already_claimed"
+  })
+}
+
 // ## Records
 
 fn sheet_of(client: TestClient, path: Str) -> List<List<Text>> {
@@ -342,9 +361,10 @@ fn set_up_customer(name: Str) -> Customer {
   (manager, spare, grid) = (sign_up(name), log_in(name), log_in("grid"))
   mill = register(grid, name)
   _ = grid.put(mill, details(name, 2000))
-  _ = upload(manager, claim_path(grid, mill), [july_file()], july_log.replace("Chiller", name))
+  _ = manager.get("{claim_path(grid, mill, "2026-07-15T15:00", "2026-07-15T16:00")}/form")
   auditor = sign_up("{name}-auditor")
   _ = grid.put("/auditors/{name}-auditor", "")
+  _ = upload(manager, claim_path(grid, mill), [july_file()], july_log.replace("Chiller", name))
   Customer {
     people: [manager],
     staff: [grid, auditor],
@@ -356,7 +376,12 @@ fn set_up_customer(name: Str) -> Customer {
 
 test "each route keeps customers apart" {
   set_time_limit(5m)
-  access_test.run(with_server, set_up_customer, [:shared("GET /events/*")])
+
+  // Events are for every facility, so a manager may use any event's id with their own facility.
+  access_test.run(with_server, set_up_customer, [
+    :shared("GET /events/*"),
+    :shared_input("GET /facilities/:facility/claims/:event/form", "event"),
+  ])
 }
 
 // This sends thousands of generated requests, and fails if one breaks a rule in state.stet, causes
