@@ -12,6 +12,7 @@ import ./state { database, Event, Name }
 
 pub fn add_routes(edit router: http.Router<Text>) {
   router.write("POST /events", create)
+  router.write("DELETE /events/:event", withdraw)
   router.read("GET /events", list)
   router.read("GET /events/:event", show)
 }
@@ -84,4 +85,17 @@ fn read_boundary(field: Str, text: Str, event_zone: Zone) -> QuarterHour {
 
 fn invalid(field: Str, take reason: error.Sentence) -> error.Error {
   error.with_field(error.new_with_cause(400, reason, :invalid), field)
+}
+
+// An event can't be edited, so this is how the operator mends a mistake.
+fn withdraw(operator: Operator, request: Request, event: Str) -> Response {
+  database.write(request, operator, (state, _) => {
+    if not state.events.has(event) { fail error.not_found() }
+    if state.has_claims_for(event) {
+      fail error.conflict("The event has accepted claims.", code: "has_claims")
+    }
+
+    state.events.remove(event)
+    http.empty(204)
+  })
 }

@@ -261,6 +261,23 @@ test "the form lists the event's quarter-hours on the facility's own clock" {
   })
 }
 
+test "the operator can withdraw an event until it has a claim" {
+  with_server(() => {
+    (grid, ann) = (log_in("grid"), sign_up("ann"))
+    mill = register(grid, "ann")
+    (mistaken, real) = (claim_path(grid, mill), claim_path(grid, mill))
+    expect ann.delete(event_of(mistaken)).status() == 403
+    expect grid.delete(event_of(mistaken)).status() == 204
+    expect grid.delete(event_of(mistaken)).status() == 404
+    expect claim_july(ann, mistaken).status() == 404 and claim_july(ann, real).status() == 201
+    expect grid.delete(event_of(real)).text_at("error") == "has_claims"
+  })
+}
+
+fn event_of(path: Str) -> Text {
+  "/events/{path.cut_last('/').1 else panic("it's a claim's path")}"
+}
+
 // ## Records
 
 fn sheet_of(client: TestClient, path: Str) -> List<List<Text>> {
@@ -369,7 +386,12 @@ fn set_up_customer(name: Str) -> Customer {
     people: [manager],
     staff: [grid, auditor],
     refused: [(auditor, "POST PUT DELETE /* except /join /login /logout")],
-    staff_only: ["POST /events", "POST /facilities", "PUT /facilities/:facility", "/auditors/*"],
+    staff_only: [
+      "POST DELETE /events/*",
+      "POST /facilities",
+      "PUT /facilities/:facility",
+      "/auditors/*",
+    ],
     leavers: [(spare, spare.new_request("POST", "/logout", ""))],
   }
 }

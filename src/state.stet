@@ -40,10 +40,12 @@ pub data Claim {
 // The ids of a claim's facility and its event.
 pub type ClaimKey = (Text, Text)
 
-pub data ClaimIndexes { credited: store.Index<(Text, QuarterHour)> }
+pub data ClaimIndexes { event: store.Index<Text>, credited: store.Index<(Text, QuarterHour)> }
 
 pub ClaimIndexes is store.Indexes<ClaimKey, Private<Claim>> {
   fn add_keys(edit self, key: ClaimKey, stored: Private<Claim>) {
+    @event.add(key.1)
+
     // These are unique, so the store won't credit a facility twice even if two events overlap.
     for interval in stored.read_for_index(@credited).settlement.intervals {
       @credited.add_unique((key.0, interval.reading.quarter_hour))
@@ -65,6 +67,10 @@ pub type State {
 pub State is store.Tables
 
 pub const database = saved_state.Database<State>.new()
+
+pub fn State.has_claims_for(self, event_id: Str) -> Bool {
+  @claims.count_by(it => it.event, event_id) > 0
+}
 
 pub fn State.is_credited_during(self, facility_id: Str, event: Span) -> Bool {
   credits = @claims.all_by(it => it.credited)
@@ -97,5 +103,12 @@ pub State is saved_state.Stored {
     })
 
     tx.guard_rule("only its manager claims for a facility", claims_by_manager)
+
+    events_are_fixed = events.all_changes(before.events, (id, old_event, _) => {
+      old_event is none or not after.has_claims_for(id)
+    })
+
+    events_exist = claims.all_changes(before.claims, ((_, event_id), _, _) => events.has(event_id))
+    tx.guard_rule("a claim's event stays as it was", events_are_fixed and events_exist)
   }
 }

@@ -81,3 +81,14 @@ test "a facility can't be credited twice for a quarter-hour" {
     expect not state.is_credited_during("dairy", Span { first, end })
   }
 }
+
+test "a claim's event stays as it was" {
+  expect is_allowed("grid", 2, state => state.events.remove("later"))
+  expect not is_allowed("grid", 2, state => state.events.remove("peak"))
+  expect not is_allowed("grid", 2, state => state.events.put("peak", event_during(0, 9)))
+  expect not is_allowed(
+    "ann",
+    0,
+    state => state.claims.insert(("mill", "unknown"), claim_for("mill", 4)),
+  )
+}
