@@ -2,9 +2,13 @@
 import csv
 import json
 import multipart
+import tasks
 import server/access_test { Customer }
 import server/request_search
-import server/scenarios { Reply, TestClient, anonymous, as_user, kill, start }
+import server/scenarios {
+  Reply, TestClient, anonymous, as_user, count_files_containing, count_writes_containing, kill,
+  start, wait,
+}
 import ./helpers
 
 with scenarios
@@ -369,6 +373,86 @@ test "an auditor sees every record until they're dismissed, and changes nothing"
     expect record_paths(mill, path).all(at => cy.get(at).status() == 404)
     expect grid.put("/auditors/nobody", "").status() == 404
     expect grid.delete("/auditors/grid").status() == 403
+  })
+}
+
+// ## Races and failures
+
+test "of claims for the same time that arrive together, only one is accepted" {
+  with_server(() => {
+    (grid, ann) = (log_in("grid"), sign_up("ann"))
+    mill = register(grid, "ann")
+    path = claim_path(grid, mill)
+    paths = [path, path, claim_path(grid, mill, "2026-07-14T15:30", "2026-07-14T17:00")]
+    statuses = simulate(only: [], () => tasks.map_index(3, i => claim_july(ann, paths[i]).status()))
+    expect statuses.sorted() == [201, 409, 409]
+    expect ann.get("{mill}/claims").int_at("items.size") == 1
+  })
+}
+
+type Interruption = new_baseline | new_manager | event_withdrawn
+
+test "a slow upload isn't settled on terms that have changed meanwhile" {
+  (interruption, status) = each(
+    (Interruption.new_baseline, 409),
+    (Interruption.new_manager, 404),
+    (Interruption.event_withdrawn, 404),
+  )
+  with_server(() => {
+    (grid, ann, _) = (log_in("grid"), sign_up("ann"), sign_up("bo"))
+    mill = register(grid, "ann")
+    path = claim_path(grid, mill)
+    replies = tasks.map_index(2, i => {
+      if i == 0 { return claim_july(ann.with_slow_body(20s), path) }
+      wait(10s)
+      match interruption {
+        :new_baseline => grid.put(mill, details("ann", 700))
+        :new_manager => grid.put(mill, details("bo"))
+        :event_withdrawn => grid.delete(event_of(path))
+      }
+    })
+
+    expect replies[0].status() == status and replies[1].status() == 204
+    expect grid.get(path).status() == 404 and count_files_containing("Chiller") == 0
+  })
+}
+
+test "a rejected claim's files never reach the disk" {
+  with_server(() => {
+    (grid, ann) = (log_in("grid"), sign_up("ann"))
+    path = claim_path(grid, register(grid, "ann"))
+    expect upload(ann, path, [], july_log).status() == 422
+    expect count_writes_containing("Chiller") == 0
+    expect claim_july(ann, path).status() == 201 and count_files_containing("Chiller") == 1
+  })
+}
+
+test "a member has at most four uploads under way" {
+  with_server(() => {
+    (grid, ann) = (log_in("grid"), sign_up("ann"))
+    path = claim_path(grid, register(grid, "ann"))
+    slow = ann.with_slow_body(20s)
+    statuses = tasks.map_index(5, _ => upload(slow, path, [], july_log).status())
+    expect statuses.sorted() == [422, 422, 422, 422, 429]
+    expect claim_july(ann, path).status() == 201
+  })
+}
+
+// This runs many times, with a crash, a power loss, a full disk or a failed sync at each write.
+test "whatever fails, a claim is kept whole or not at all, and an accepted one is kept" {
+  set_time_limit(5m)
+  with_server(() => {
+    (grid, ann) = (log_in("grid"), sign_up("ann"))
+    path = claim_path(grid, register(grid, "ann"))
+    reply = simulate(() => claim_july(ann, path))
+
+    was_kept = ann.get(path).status() == 200
+    if reply.end is :status(201) { expect was_kept }
+    expect claim_july(ann, path).status() == if was_kept { 409 } else { 201 }
+
+    expect ann.get(path).int_at("reduction_wh") == 1600 and sheet_of(ann, path).size == 5
+    expect ann.get("{path}/files/1").body == july_file()
+    expect ann.get("{path}/files/2").body == july_log
   })
 }
 
