@@ -20,7 +20,15 @@ import ./state { Claim, database, Facility, KeptFile, State }
 pub fn add_routes(edit router: http.Router<Text>) {
   router.read("GET /facilities/:facility/claims/:event/form", open_form)
 
-  options = http.Options { max_body: claim_form.max_bytes, stream_body: true, time_limit: 30m }
+  // The largest form takes about half a second and 200 MB to assess.
+  options = http.Options {
+    max_body: claim_form.max_bytes,
+    stream_body: true,
+    time_limit: 30m,
+    cpu: 15s,
+    memory: 512 << 20,
+  }
+
   router.with(options, group => {
     group.write_stream("POST /facilities/:facility/claims/:event", submit)
   })

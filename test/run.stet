@@ -1,21 +1,120 @@
-// Tries the built server on real sockets and files. It runs in an empty folder, with the program's
-// path in PROGRAM, a free port in PORT, and its address in URL.
+// Sends the largest claims that the limits allow to the built server, over real sockets and onto a
+// real disk. It runs in an empty folder, with the program's path in PROGRAM and its address in URL.
 import exec
+import json
+import multipart { Part }
 import settings
+import time
 import web
+
+const max_form_bytes = 16 << 20
+const interval_count = 3000
+const event_start = "2025-10-15T00:00:00Z"
 
 // Starts the server, and waits until it says that it's ready.
 fn start() -> exec.Child {
   program = settings.program("PROGRAM") else panic("PROGRAM isn't set")
-  options = exec.Start { output: :pipe, error: :inherit, overrides: exec.any_environment() }
+  options = exec.Start {
+    output: :pipe,
+    error: :inherit,
+    settings: [
+      exec.EnvVar { name: "OPERATOR_NAME", value: "grid" },
+      exec.EnvVar { name: "OPERATOR_PASSWORD", value: "a long password" },
+    ],
+    overrides: exec.any_environment(),
+  }
+
   :started(server) = exec.start(program, options) else panic("the server didn't start")
   if Exec.stream(server, :output)?.next() is none { panic("the server didn't start") }
   server
 }
 
-fn main() {
+fn ensure(holds: Bool, what: Str) {
+  if not holds { panic("expected that {what}") }
+}
+
+fn post(api: web.Client, path: Url, body: json.Whole) -> json.Tree {
+  api.post_json<json.Tree>(path, body)
+}
+
+fn sign_in(path: Url, name: Str) -> web.Client {
   url = settings.url("URL") else panic("URL isn't set")
+  var api = web.Client { site: web.site(url), timeout: 60s }
+  login = json.object().put("name", name).put("password", "a long password").finish()
+  api.auth = web.bearer_from_secret(copy post(api, path, login).at("token").text(), url)
+  api
+}
+
+fn moment_of(interval: Int) -> Text {
+  time.format((time.parse(event_start) else panic("that's a time")) + 15m * interval)
+}
+
+// Registers a facility and calls the longest event, and returns the path of their claim.
+fn set_up(grid: web.Client) -> Url {
+  named = json.object().put("name", "Big").put("time_zone", "America/New_York")
+  facility = (copy named).put("manager", "ann").put("baseline_wh", List.filled(96, 1000)).finish()
+  event = named.put("start", moment_of(0)).put("end", moment_of(interval_count)).finish()
+  facility_id = post(grid, "/facilities", facility).at("id").text()
+  "/facilities/{facility_id}/claims/{post(grid, "/events", event).at("id").text()}"
+}
+
+fn upload(manager: web.Client, path: Url, interval_files: [List<u8>], log: Str) -> web.Response {
+  parts = interval_files.map(file => Part.file("intervals", "Zähler \"1\".csv", "text/csv", file))
+  form = multipart.encode(parts + [:file("log", "log.csv", "text/csv", log)])
+  call = web.Request { method: "POST", body: :bytes(form.content_type, form.body) }
+  began = Clock.monotonic()
+  :response(response) = manager.send(path, call) else panic("there was no response")
+  Log.line("{form.body.size} bytes got {response.status} in {Clock.monotonic() - began}")
+  response
+}
+
+// Returns `start` and then as many copies of `row` as fit in `size` bytes.
+fn filled(start: Str, row: Str, size: Int) -> Text {
+  start + row.repeat((size - start.size) / row.size)
+}
+
+fn try_bad_claims(manager: web.Client, path: Url, good_log: Str) {
+  // These are the shortest rows that can be read, so there are as many as there can be.
+  doubled = filled("start,wh\n", "2025300,1\n", max_form_bytes - (1 << 20) - 1000)
+  outside = filled("shed,restored\n", "2025001,2025001\n", 1 << 20)
+  rejection = upload(manager, path, [copy doubled.bytes], outside).json()
+  ensure(rejection.at("missing").items().count() == interval_count - 1, "the rest are missing")
+  ensure(rejection.at("doubled").item(0).at("count").int() > 1_500_000, "all are counted")
+  ensure(rejection.at("outside_event").items().count() == 65_535, "every period is listed")
+
+  for byte in [u8(0xff), ',', '"', '\n'] {
+    junk = List.filled(max_form_bytes - 1000, byte)
+    ensure(upload(manager, path, [junk], good_log).status == 422, "junk is rejected")
+  }
+}
+
+// Deals the event's readings to as many files as a form can have, and pads them with earlier rows.
+fn largest_good_files() -> List<List<u8>> {
+  var files = List<Text>.filled(499, "start,wh\n")
+  for i in 0..interval_count { files[i % 499].add("{moment_of(i)},400\n") }
+  files.map(file => filled(file, "2025-01-01 00:00,5\n", 33_400).into_bytes())
+}
+
+fn main() {
+  var server = start()
+  (grid, ann) = (sign_in("/login", "grid"), sign_in("/join", "ann"))
+  path = set_up(grid)
+  ensure(
+    ann.get("{path}/form").json().at("intervals").items().count() == interval_count,
+    "it opens",
+  )
+
+  log = "shed,restored\n{moment_of(0)},{moment_of(interval_count)}\n"
+  try_bad_claims(ann, path, log)
+  files = largest_good_files()
+  ensure(upload(ann, path, files, log).status == 201, "the claim is accepted")
+
+  // The claim is really on the disk.
+  _ = exec.stop(server, :kill, 0s)
   server = start()
-  _ = web.Client { site: web.site(url) }.get("/healthz")
-  if exec.stop(server, :term, 10s) is not :exited(0) { panic("the server didn't stop cleanly") }
+  ensure(grid.get(path).json().at("reduction_wh").int() == 600 * interval_count, "it adds up")
+  ensure(grid.get("{path}/files/499").body == files[498], "a file comes back as it was sent")
+  sheet = grid.get("{path}/settlement.csv")
+  ensure(sheet.text().lines().size == 1 + interval_count, "the sheet has every interval")
+  ensure(exec.stop(server, :term, 10s) is :exited(0), "the server stops cleanly")
 }
