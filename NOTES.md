@@ -23,3 +23,30 @@
    leaves nothing behind.
 6. Only a facility's manager can claim for it. Only they, the operator and the auditors can see it
    and its claims, and only the operator can set its baseline or call an event.
+
+## Other rules
+- An event starts and ends on quarter-hours, has at most 3,000 of them, and can't be edited. It may
+  be entered after it happened, and may overlap another.
+- A claim waits until its event is over. It's refused whole if any of the event's quarter-hours is
+  already in one of the facility's claims.
+- The service works out the reduction. The form has no figure of the manager's own, and a text field
+  or an unknown file in it is refused.
+- A row outside the event needs only a readable time, and may be doubled. One that's even partly
+  inside has to start on a quarter-hour.
+- A reading or a baseline is whole watt-hours, from 0 to 10^12. Nothing is rounded, and a negative
+  reading, as from exported power, is refused.
+- In an interval file, a time in the repeated hour that has no offset is the first pass, until the
+  file's rows have gone beyond that. Then it's the second. If they've gone beyond both, the file is
+  refused. Each file starts afresh, so one that begins in the second pass needs offsets.
+- In the log or an event, a time in the repeated hour needs an offset.
+- A time that the clocks skip is refused, except in an interval file's rows outside the event.
+- A date with no time is midnight at its start.
+- Both passes of a repeated hour use the same baseline amounts.
+- The log needs at least one period. A period may touch the event's edges, overlap another or have
+  no length, and the log doesn't affect the reduction.
+- A facility has one manager. A new one sees its earlier claims, and the old one no longer does.
+- Anyone may sign up, but sees only the events until the operator gives them a facility or makes
+  them an auditor. Accounts can't be deleted.
+- A member may have four uploads under way, each for up to 30 minutes. A file's name may have 255
+  bytes, a file 1,000 columns, and a facility may keep 16 GiB in 100,000 files.
+- Time zone rules are built into the program, so a change in the law needs a new build.
