@@ -35,10 +35,22 @@ pub const max_per_event = 3_000
 // The quarter-hours from `first` up to `end`, which isn't one of them.
 pub data Span { first: QuarterHour, end: QuarterHour } where first < end <= first + max_per_event
 
-pub fn Span.size(self) -> Size { @end - @first }
+pub fn Span.size(self) -> Size {
+  claim @first + result == @end
 
-pub fn Span.starts_at(self) -> Moment { start_of(@first) }
+  @end - @first
+}
 
-pub fn Span.ends_at(self) -> Moment { start_of(@end) }
+pub fn Span.starts_at(self) -> Moment {
+  claim result == start_of(@first)
+
+  start_of(@first)
+}
+
+pub fn Span.ends_at(self) -> Moment {
+  claim result.micros() - @starts_at().micros() == @size() * 15 * 60 * 1_000_000
+
+  start_of(@end)
+}
 
 pub fn Span.has(self, quarter_hour: QuarterHour) -> Bool { @first <= quarter_hour < @end }
