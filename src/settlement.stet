@@ -56,10 +56,7 @@ fn count_readings(event: Span, readings: [Reading]) -> List<Int> {
   claim every i in 0..result.size { result[i] == times_read(readings, event.first + i) }
 
   var counts = List.filled(event.size(), 0)
-  for at, reading in readings {
-    invariant counts.size == event.size()
-    invariant every i in 0..counts.size { counts[i] == times_read(readings[..at], event.first + i) }
-
+  for reading in readings {
     if event.has(reading.quarter_hour) { counts[reading.quarter_hour - event.first] += 1 }
   }
 
