@@ -13,6 +13,9 @@ pub type QuarterHour = Int where -300_000_000 <= it <= 300_000_000
 // Returns none if no quarter-hour starts at exactly this moment.
 pub fn starting_at(moment: Moment) -> QuarterHour? {
   claim if result is some(quarter_hour) { start_of(quarter_hour) == moment }
+  claim every quarter_hour: QuarterHour {
+    if start_of(quarter_hour) == moment { result == quarter_hour }
+  }
 
   if moment.micros() % 900_000_000 != 0 { return none }
   QuarterHour.of(moment.micros() / 900_000_000)
@@ -42,7 +45,7 @@ pub fn Span.size(self) -> Size {
 }
 
 pub fn Span.starts_at(self) -> Moment {
-  claim result == start_of(@first)
+  claim result.micros() == @first * 15 * 60 * 1_000_000
 
   start_of(@first)
 }

@@ -22,6 +22,11 @@ spec fn times_read(readings: [Reading], quarter_hour: Int) -> Int {
   readings.count(reading => reading.quarter_hour == quarter_hour)
 }
 
+// Each is later than the one before it, so none comes twice.
+pub spec fn is_rising(listed: [QuarterHour]) -> Bool {
+  every i in 1..listed.size { listed[i - 1] < listed[i] }
+}
+
 // Readings outside the event don't matter, since a meter's file usually covers a whole day.
 pub fn find_faults(event: Span, readings: [Reading], log: [Period]) -> Faults {
   claim every quarter_hour: QuarterHour {
@@ -39,6 +44,10 @@ pub fn find_faults(event: Span, readings: [Reading], log: [Period]) -> Faults {
       == (log.has(period)
         and (period.shed < event.starts_at() or period.restored > event.ends_at()))
   }
+
+  claim is_rising(result.missing) and is_rising(result.doubled)
+  claim result.outside
+    == log.filter(period => period.shed < event.starts_at() or period.restored > event.ends_at())
 
   counts = count_readings(event, readings)
   var missing = List<QuarterHour>(), doubled = List<QuarterHour>()
