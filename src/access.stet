@@ -18,15 +18,19 @@ pub type Operator = http.Staff<Text>
 
 pub fn sees_every_facility(caller: SignedIn<Text>) -> Bool { caller.role >= auditor_role }
 
+pub spec fn may_see(state: State, caller: SignedIn<Text>, facility_id: Str) -> Bool {
+  state.managers.row(facility_id) is some(manager_id)
+    and (manager_id == caller.id or caller.role >= auditor_role)
+}
+
 // The right to see one facility's rows.
 pub check Viewer { reader: Reader }
 
-// Someone else's facility gets 404, as if it didn't exist.
+// Someone else's facility gets the same 404 as one that doesn't exist.
 pub fn viewer_for(state: State, caller: SignedIn<Text>, facility_id: Str) -> Viewer {
-  claim if succeeds {
-    result.reader.owner == facility_id
-      and (caller.role >= auditor_role or state.managers.row(facility_id) == caller.id)
-  }
+  claim succeeds == may_see(state, caller, facility_id)
+  claim if succeeds { result.reader.owner == facility_id }
+  claim if fails refusal { identical(refusal, error.not_found()) }
 
   manager_id = error.found(state.managers.get(facility_id))
   if manager_id != caller.id and not sees_every_facility(caller) { fail error.not_found() }
@@ -36,6 +40,10 @@ pub fn viewer_for(state: State, caller: SignedIn<Text>, facility_id: Str) -> Vie
 // Like `viewer_for`, for someone who wants to make a claim.
 pub fn claimant_for(state: State, caller: SignedIn<Text>, facility_id: Str) -> Viewer {
   claim succeeds == (state.managers.row(facility_id) == caller.id)
+  claim if succeeds { result.reader.owner == facility_id }
+  claim if fails refusal and not may_see(state, caller, facility_id) {
+    identical(refusal, error.not_found())
+  }
 
   viewer = viewer_for(state, caller, facility_id)
   if state.managers.get(facility_id) != caller.id {
@@ -48,11 +56,23 @@ pub fn claimant_for(state: State, caller: SignedIn<Text>, facility_id: Str) -> V
 pub fn Viewer.facility_id(self) -> Str { @reader.owner }
 
 pub fn facility(state: State, viewer: Viewer) -> Facility {
+  claim if state.facilities.row(viewer.reader.owner)?.read(viewer.reader) is some(row) {
+    succeeds and result == row
+  } else {
+    fails
+  }
+
   stored = error.found(state.facilities.get(viewer.facility_id()))
   error.found(stored.read(viewer.reader))
 }
 
 pub fn accepted_claim(state: State, viewer: Viewer, event_id: Str) -> Claim {
+  claim if state.claims.row((viewer.reader.owner, event_id))?.read(viewer.reader) is some(row) {
+    succeeds and identical(result, row)
+  } else {
+    fails
+  }
+
   stored = error.found(state.claims.get((viewer.facility_id(), event_id)))
   error.found(stored.read(viewer.reader))
 }

@@ -20,9 +20,10 @@ import ./facilities
 import ./records
 import ./state { database }
 
-// With the claim on `viewer_for`, this shows that a facility's rows are only opened for its
-// manager, an auditor or the operator.
+// With the claims on `viewer_for`, these show that a facility's rows are only opened for its
+// manager, an auditor or the operator, apart from indexing the quarter-hours that it has claimed.
 claim never uses private_rows.read_as except [access.viewer_for]
+claim never uses private_rows.Private.read_for_index except [state.ClaimIndexes.add_keys]
 
 fn add_routes(edit router: http.Router<Text>) {
   accounts.add_routes(edit router)

@@ -9,6 +9,7 @@ import server/scenarios {
   Reply, TestClient, anonymous, as_user, count_files_containing, count_writes_containing, kill,
   start, wait,
 }
+import server/two_worlds
 import ./helpers
 
 with scenarios
@@ -453,6 +454,32 @@ test "whatever fails, a claim is kept whole or not at all, and an accepted one i
     expect ann.get(path).int_at("reduction_wh") == 1600 and sheet_of(ann, path).size == 5
     expect ann.get("{path}/files/1").body == july_file()
     expect ann.get("{path}/files/2").body == july_log
+  })
+}
+
+// ## Privacy
+
+test "another manager can't tell that a facility exists, or that it has claimed" {
+  set_time_limit(5m)
+  two_worlds.run(with_server, worlds => {
+    (grid, ann, bo) = (log_in("grid"), sign_up("ann"), sign_up("bo"))
+    (bakery, dairy) = (register(grid, "bo"), register(grid, "bo"))
+    path = claim_path(grid, dairy)
+
+    // A server's first upload takes longer, which would show in the time of Bo's claim below.
+    expect claim_july(bo, path.replace(dairy, bakery)).status() == 201
+
+    created = worlds.secretly(owner: ann, outsiders: [bo], () => {
+      reply = grid.post("/facilities", details("ann"))
+      mill = "/facilities/{reply.text_at("id")}"
+      expect claim_july(ann, path.replace(dairy, mill)).status() == 201
+      reply
+    })
+
+    mill = "/facilities/{created.text_at("id")}"
+    hidden = path.replace(dairy, mill)
+    expect claim_july(bo, hidden).status() == 404 and claim_july(bo, path).status() == 201
+    worlds.also_get(record_paths(mill, hidden) + ["{hidden}/form", "/facilities?limit=2"])
   })
 }
 

@@ -9,7 +9,7 @@ import ./access
 import ./claim_form { Kind }
 import ./paging { Page, Wanted }
 import ./sheet
-import ./state { Claim, database, KeptFile }
+import ./state { Claim, database, KeptFile, State }
 
 pub fn add_routes(edit router: http.Router<Text>) {
   router.read("GET /facilities/:facility/claims", list)
@@ -43,13 +43,17 @@ pub fn summarize(event_id: Str, accepted: Claim) -> Summary {
   }
 }
 
-fn find(caller: SignedIn<Text>, facility_id: Str, event_id: Str) -> Claim {
-  state = database.state()
+fn find(state: State, caller: SignedIn<Text>, facility_id: Str, event_id: Str) -> Claim {
+  // An outsider gets the same refusal whether or not there's a claim.
+  claim if not access.may_see(state, caller, facility_id) {
+    fails refusal and identical(refusal, error.not_found())
+  }
+
   access.accepted_claim(state, access.viewer_for(state, caller, facility_id), event_id)
 }
 
 fn show(caller: SignedIn<Text>, facility: Str, event: Str) -> Summary {
-  summarize(event, find(caller, facility, event))
+  summarize(event, find(database.state(), caller, facility, event))
 }
 
 fn list(caller: SignedIn<Text>, request: Request, facility: Str, wanted: Wanted) -> Page<Summary> {
@@ -63,7 +67,10 @@ fn list(caller: SignedIn<Text>, request: Request, facility: Str, wanted: Wanted)
 }
 
 fn download_sheet(caller: SignedIn<Text>, facility: Str, event: Str) -> Response {
-  sheets.download("settlement-{event}.csv", sheet.of(find(caller, facility, event)))
+  sheets.download(
+    "settlement-{event}.csv",
+    sheet.of(find(database.state(), caller, facility, event)),
+  )
 }
 
 type FileNumber = Int where it >= 1
@@ -76,7 +83,7 @@ fn download_file(
   file: FileNumber,
   request: Request,
 ) {
-  accepted = find(caller, facility, event)
+  accepted = find(database.state(), caller, facility, event)
   kept = error.found(accepted.files.get(file - 1))
   attachments.send(request, database.upload_folder(), kept.stored, "text/csv", kept.name, edit out)
 }
