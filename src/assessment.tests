@@ -1,5 +1,5 @@
 import random
-import ./helpers { fall_back_day, meter_file, new_york, span }
+import ./helpers { fall_back_day, meter_file, new_york, rising_baseline, span }
 
 fn intervals(content: Str, name: Str = "meter.csv") -> Upload {
   Upload { kind: :intervals, name, content: copy content.bytes }
@@ -11,9 +11,9 @@ fn log_of(row: Str) -> Upload {
 
 fn good_log() -> Upload { log_of("2026-11-01 00:00,2026-11-02 00:00") }
 
-// The event is all of the fall-back day, and the baseline is always 1,000 Wh.
+// The event is all of the fall-back day, and the baseline rises through it.
 fn verdict_on(uploads: [Upload]) -> Verdict {
-  assess(uploads, fall_back_day(), List.filled(96, 1000), new_york())
+  assess(uploads, fall_back_day(), rising_baseline(), new_york())
 }
 
 fn rejection_of(uploads: [Upload]) -> Rejection {
@@ -62,6 +62,20 @@ test "every unreadable file is named, even if the others cover the event" {
   expect unreadable.map(entry => (entry.file, entry.line)) == [(2, 2), (3, 1)]
 }
 
+test "each reading meets the baseline for its own time of day, whatever the files' order" {
+  before_midnight = intervals("start,wh\n2026-03-07 23:45,1")
+  after_midnight =
+    meter_file(span("2026-03-08T00:00:00-05:00", "2026-03-08T03:30:00-04:00"), _ => 2)
+  uploads = [intervals(after_midnight), log_of("2026-03-08,2026-03-08"), before_midnight]
+  event = span("2026-03-07T23:45:00-05:00", "2026-03-08T03:30:00-04:00")
+  verdict = assess(uploads, event, rising_baseline(), new_york())
+  :accepted(settled) = verdict else panic("it's complete")
+
+  // The clocks skip from 02:00 to 03:00.
+  expect settled.intervals.map(interval => interval.reduction_wh)
+    == [1949, 998, 1008, 1018, 1028, 1038, 1048, 1058, 1068, 1118, 1128]
+}
+
 // Each of the day's rows is dealt to one of three files, and one may be dropped or sent twice.
 test "the verdict matches a plain count, however the rows are shared out" (
   seed: u64,
@@ -73,8 +87,8 @@ test "the verdict matches a plain count, however the rows are shared out" (
   for i in 0..100 {
     (hour, offset) = if i < 8 { (i / 4, "-04:00") } else { (i / 4 - 1, "-05:00") }
     start = "2026-11-01T{hour.zero_pad(2)}:{(i % 4 * 15).zero_pad(2)}:00{offset}"
-    used_wh = rng.below(2000)
-    if used_wh < 1000 { expected_wh += 1000 - used_wh }
+    (baseline_wh, used_wh) = (1000 + 40 * hour + 10 * (i % 4), rng.below(3000))
+    if used_wh < baseline_wh { expected_wh += baseline_wh - used_wh }
 
     copies = if dropped == u8(i) { 0 } else if repeated == u8(i) { 2 } else { 1 }
     for _ in 0..copies { files[rng.below(3)].add("{start},{used_wh}\n") }

@@ -63,7 +63,18 @@ data BlankForm is Json { time_zone: Text, intervals: List<NeededInterval> }
 
 // Shows what the files have to cover. It saves nothing, so a claim can be sent without it.
 fn open_form(caller: SignedIn<Text>, facility: Str, event: Str) -> BlankForm {
-  terms = terms_for(database.state(), caller, facility, event, Clock.now())
+  blank_form(terms_for(database.state(), caller, facility, event, Clock.now()))
+}
+
+fn blank_form(terms: Terms) -> BlankForm {
+  spec facility_zone = local_time.zone_named(terms.facility.time_zone)
+  claim result.intervals.size == terms.event.size()
+  claim every i, needed in result.intervals {
+    needed.start == quarter_hours.label(terms.event.first + i, facility_zone)
+      and needed.baseline_wh
+        == baseline.during(terms.event, terms.facility.baseline_wh, facility_zone)[i]
+  }
+
   local_zone = local_time.zone_named(terms.facility.time_zone)
   baselines = baseline.during(terms.event, terms.facility.baseline_wh, local_zone)
   BlankForm {

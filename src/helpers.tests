@@ -1,7 +1,9 @@
 import time
 import zone { Zone }
+import ./baseline { Baseline }
 import ./local_time
 import ./quarter_hours { QuarterHour, Span }
+import ./settlement { WattHours }
 
 // Its clocks went forward on 8 March 2026, and back on 1 November.
 pub fn new_york() -> Zone { local_time.zone_named("America/New_York") }
@@ -35,3 +37,7 @@ pub fn meter_file(covered: Span, pattern: Str = "%F %R", used_wh: fn(Int) -> Int
 
   file
 }
+
+// A baseline in which no two amounts are alike: 1,000 Wh at midnight, and 10 more each
+// quarter-hour.
+pub fn rising_baseline() -> Baseline { List<WattHours>.filled_by(96, i => 1000 + 10 * i) }

@@ -109,8 +109,12 @@ fn details(
   amounts: Int = 96,
   time_zone: Str = "America/New_York",
 ) -> Text {
+  details_with(manager, List.filled(amounts, baseline_wh), time_zone)
+}
+
+fn details_with(manager: Str, baseline_wh: List<Int>, time_zone: Str) -> Text {
   facility = json.object().put("name", "{manager}'s mill").put("time_zone", time_zone)
-  facility.put("manager", manager).put("baseline_wh", List.filled(amounts, baseline_wh)).finish()
+  facility.put("manager", manager).put("baseline_wh", baseline_wh).finish()
 }
 
 // Registers a facility whose baseline is always 1,000 Wh, and returns its path.
@@ -309,6 +313,42 @@ test "the sheet traces each interval to its line, and a later baseline doesn't c
       "2026-11-01T01:00:00-05:00,1000,250,750,1,meter.csv,2",
     ]
     expect ann.get("{mill}/claims").json_at("items") == "[{ann.get(path).body}]"
+  })
+}
+
+test "the form and the sheet take each baseline from the facility's clock, as that goes back" {
+  with_server(() => {
+    (grid, ann) = (log_in("grid"), sign_up("ann"))
+    mill = register(grid, "ann")
+    rising = helpers.rising_baseline().map(amount => Int(amount))
+    expect grid.put(mill, details_with("ann", rising, "America/Chicago")).status() == 204
+
+    // The event is called in New York, whose clocks went back an hour before Chicago's.
+    path = claim_path(grid, mill, "2026-11-01T01:30-05:00", "2026-11-01T02:30")
+    expected: List<Text> = [
+      "2026-11-01T01:30:00-05:00,1060,100,960",
+      "2026-11-01T01:45:00-05:00,1070,1065,5",
+      "2026-11-01T01:00:00-06:00,1040,1065,0",
+      "2026-11-01T01:15:00-06:00,1050,400,650",
+    ]
+
+    form = ann.get("{path}/form")
+    expect form.int_at("intervals.size") == 4
+    for i, row in expected {
+      (start_at, baseline_at) = ("intervals.{i}.start", "intervals.{i}.baseline_wh")
+      expect row.starts_with("{form.text_at(start_at)},{form.int_at(baseline_at)},")
+    }
+
+    file = """
+      start,wh
+      2026-11-01 01:30,100
+      2026-11-01 01:45,1065
+      2026-11-01 01:00,1065
+      2026-11-01 01:15,400
+      """
+    log = "shed,restored\n2026-11-01T06:30Z,2026-11-01T07:30Z"
+    expect upload(ann, path, [file], log).int_at("reduction_wh") == 1615
+    expect sheet_of(ann, path)[1..].map(row => row[..4].join(",")) == expected
   })
 }
 
