@@ -7,7 +7,7 @@ import ./curtailment_log
 import ./interval_file
 import ./local_time
 import ./quarter_hours { QuarterHour, Span }
-import ./settlement { Faults, Period, Reading, Settlement }
+import ./settlement { Faults, Period, Reading, Settlement, times_read }
 
 // A line in one of the claim's files, which are numbered from 1.
 pub data Place { file: Int, name: Text, line: Int }
@@ -32,6 +32,59 @@ pub data Rejection is Json {
 pub type Verdict = accepted(Settlement) | rejected(Rejection)
 
 pub fn assess(uploads: [Upload], event: Span, baseline_wh: Baseline, local_zone: Zone) -> Verdict {
+  spec sent = all_readings(uploads, event, local_zone)
+  spec periods = all_periods(uploads, local_zone)
+  spec bad_files = all_unreadable(uploads, event, local_zone)
+
+  claim (result is :accepted(_))
+    == (bad_files.is_empty()
+      and (every quarter_hour in event.first..event.end { times_read(sent, quarter_hour) == 1 })
+      and every period in periods {
+        event.starts_at() <= period.shed and period.restored <= event.ends_at()
+      })
+
+  claim if result is :accepted(settled) {
+    settled.intervals.size == event.size()
+      and settled.reduction_wh == settled.intervals.sum(interval => interval.reduction_wh)
+      and every i, interval in settled.intervals {
+        sent.has(interval.reading)
+          and is_from_interval_file(interval.reading, uploads)
+          and interval.reading.quarter_hour == event.first + i
+          and interval.baseline_wh == baseline.during(event, baseline_wh, local_zone)[i]
+          and interval.reduction_wh == max(interval.baseline_wh - interval.reading.used_wh, 0)
+      }
+  }
+
+  claim if result is :rejected(rejection) { rejection.unreadable == bad_files }
+  claim if result is :rejected(rejection) {
+    if bad_files.is_empty() {
+      lists(rejection, settlement.find_faults(event, sent, periods), sent, local_zone)
+    } else {
+      rejection.missing == [] and rejection.doubled == [] and rejection.outside_event == []
+    }
+  }
+
+  Contents { readings, log, unreadable } = read_files(uploads, event, local_zone)
+
+  // Without those files, a list of missing intervals would only mislead.
+  if not unreadable.is_empty() {
+    return :rejected(Rejection { message: "Some of the files can't be read.", unreadable })
+  }
+
+  match settlement.settle(event, baseline.during(event, baseline_wh, local_zone), readings, log) {
+    :accepted(settled) => :accepted(settled)
+    :rejected(faults) => :rejected(explain(faults, readings, uploads, local_zone))
+  }
+}
+
+data Contents { readings: List<Reading>, log: List<Period>, unreadable: List<UnreadableFile> }
+
+fn read_files(uploads: [Upload], event: Span, local_zone: Zone) -> Contents {
+  claim result.readings == all_readings(uploads, event, local_zone)
+  claim result.log == all_periods(uploads, local_zone)
+  claim result.unreadable == all_unreadable(uploads, event, local_zone)
+  claim every reading in result.readings { is_from_interval_file(reading, uploads) }
+
   var readings = List<Reading>(), log = List<Period>(), unreadable = List<UnreadableFile>()
   for at, upload in uploads {
     file = at + 1
@@ -45,18 +98,13 @@ pub fn assess(uploads: [Upload], event: Span, baseline_wh: Baseline, local_zone:
     }
   }
 
-  // Without those files, a list of missing intervals would only mislead.
-  if not unreadable.is_empty() {
-    return :rejected(Rejection { message: "Some of the files can't be read.", unreadable })
-  }
-
-  match settlement.settle(event, baseline.during(event, baseline_wh, local_zone), readings, log) {
-    :accepted(settled) => :accepted(settled)
-    :rejected(faults) => :rejected(explain(faults, readings, uploads, local_zone))
-  }
+  Contents { readings, log, unreadable }
 }
 
 fn explain(faults: Faults, readings: [Reading], uploads: [Upload], local_zone: Zone) -> Rejection {
+  proved require settlement.is_rising(faults.doubled)
+  claim result.unreadable.is_empty() and lists(result, faults, readings, local_zone)
+
   Rejection {
     message: "Each quarter-hour needs exactly one reading, and each period must be within the event.",
     missing: faults.missing.map(quarter_hour => quarter_hours.label(quarter_hour, local_zone)),
@@ -76,13 +124,36 @@ fn locate(
   uploads: [Upload],
   local_zone: Zone,
 ) -> List<Doubled> {
+  proved require settlement.is_rising(doubled)
+  claim result.size == doubled.size
+  claim every i, entry in result {
+    entry.start == quarter_hours.label(doubled[i], local_zone)
+      and entry.count == times_read(readings, doubled[i])
+  }
+
   var found = Map<QuarterHour, Doubled>()
-  for quarter_hour in doubled {
+  for at, quarter_hour in doubled {
+    invariant found.entry_list().size == at
+    invariant every i, listed in found.entry_list() {
+      listed.key == doubled[i]
+        and listed.value.start == quarter_hours.label(doubled[i], local_zone)
+        and listed.value.count == 0
+    }
+
+    prove every i in 0..at { doubled[i] < quarter_hour }
+    prove not found.has(quarter_hour)
     start = quarter_hours.label(quarter_hour, local_zone)
     found[quarter_hour] = Doubled { start, count: 0, readings: [] }
   }
 
-  for Reading { quarter_hour, file, line, .. } in readings {
+  for at, Reading { quarter_hour, file, line, .. } in readings {
+    invariant found.entry_list().size == doubled.size
+    invariant every i, listed in found.entry_list() {
+      listed.key == doubled[i]
+        and listed.value.start == quarter_hours.label(doubled[i], local_zone)
+        and listed.value.count == times_read(readings[..at], doubled[i])
+    }
+
     edit entry = found.get(quarter_hour) else continue
     entry.count += 1
     if entry.count <= max_readings_shown {
@@ -91,4 +162,65 @@ fn locate(
   }
 
   found.values()
+}
+
+// ## Terms for the claims
+
+// What the readers make of the claim's files, one after another. A file that can't be read adds
+// nothing to the first two.
+spec fn all_readings(uploads: [Upload], event: Span, local_zone: Zone) -> [Reading] {
+  range_list(0, uploads.size).flat_map(at => if uploads[at].kind is :intervals {
+    interval_file.read(uploads[at].content, at + 1, event, local_zone) catch _ { [] }
+  } else {
+    []
+  })
+}
+
+spec fn all_periods(uploads: [Upload], local_zone: Zone) -> [Period] {
+  uploads.flat_map(upload => if upload.kind is :log {
+    curtailment_log.read(upload.content, local_zone) catch _ { [] }
+  } else {
+    []
+  })
+}
+
+spec fn all_unreadable(uploads: [Upload], event: Span, local_zone: Zone) -> [UnreadableFile] {
+  range_list(0, uploads.size).flat_map(at => {
+    Upload { kind, name, content } = uploads[at]
+    match kind {
+      :intervals => if interval_file.read(content, at + 1, event, local_zone) fails e {
+        [UnreadableFile { file: at + 1, name, line: e.line, reason: e.reason }]
+      } else {
+        []
+      }
+      :log => if curtailment_log.read(content, local_zone) fails e {
+        [UnreadableFile { file: at + 1, name, line: e.line, reason: e.reason }]
+      } else {
+        []
+      }
+    }
+  })
+}
+
+spec fn is_from_interval_file(reading: Reading, uploads: [Upload]) -> Bool {
+  1 <= reading.file <= uploads.size and uploads[reading.file - 1].kind is :intervals
+}
+
+// The rejection has an entry for each of the faults, in their order, and no others.
+spec fn lists(rejection: Rejection, faults: Faults, readings: [Reading], local_zone: Zone) -> Bool {
+  rejection.missing.size == faults.missing.size
+    and rejection.doubled.size == faults.doubled.size
+    and rejection.outside_event.size == faults.outside.size
+    and (every i, quarter_hour in faults.missing {
+      rejection.missing[i] == quarter_hours.label(quarter_hour, local_zone)
+    })
+    and (every i, quarter_hour in faults.doubled {
+      rejection.doubled[i].start == quarter_hours.label(quarter_hour, local_zone)
+        and rejection.doubled[i].count == times_read(readings, quarter_hour)
+    })
+    and every i, period in faults.outside {
+      rejection.outside_event[i].line == period.line
+        and rejection.outside_event[i].shed == local_time.write(period.shed, local_zone)
+        and rejection.outside_event[i].restored == local_time.write(period.restored, local_zone)
+    }
 }

@@ -46,6 +46,8 @@ test "channels that cover the same day are doubled, and not added together" {
   doubled = rejection_of(channels + [good_log()]).doubled
   expect doubled.size == 100
     and doubled.all(entry => entry.count == 12 and entry.readings.size == 10)
+  expect doubled[99].readings
+    == List.filled_by(10, i => Place { file: i + 1, name: "meter.csv", line: 101 })
 }
 
 test "a period outside the event is listed along with the missing intervals" {

@@ -5,6 +5,8 @@ import ./settlement { Period }
 import ./uploaded_csv { bad_row, Unreadable }
 
 pub fn read(content: [u8], local_zone: Zone) -> List<Period> {
+  claim if succeeds { result.size > 0 }
+
   var periods = List<Period>()
   uploaded_csv.each_row(content, ["shed", "restored"], row => {
     shed = read_moment(row, "shed", local_zone)

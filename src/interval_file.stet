@@ -10,6 +10,12 @@ type KilowattHours = Decimal(3)
 // Returns the readings that fall in the event. Any other row needs only a readable time, so a gap
 // in the meter's record at another hour doesn't hold up a claim.
 pub fn read(content: [u8], file: Int, event: Span, local_zone: Zone) -> List<Reading> {
+  claim if succeeds {
+    every reading in result {
+      reading.file == file and event.first <= reading.quarter_hour < event.end
+    }
+  }
+
   var readings = List<Reading>(), previous: Moment? = none
   uploaded_csv.each_row(content, ["start"], row => {
     start = read_start(row, previous, event, local_zone) else return

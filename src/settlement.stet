@@ -18,7 +18,7 @@ pub fn Faults.is_empty(self) -> Bool {
   @missing.is_empty() and @doubled.is_empty() and @outside.is_empty()
 }
 
-spec fn times_read(readings: [Reading], quarter_hour: Int) -> Int {
+pub spec fn times_read(readings: [Reading], quarter_hour: Int) -> Int {
   readings.count(reading => reading.quarter_hour == quarter_hour)
 }
 
