@@ -202,7 +202,7 @@ spec fn all_unreadable(uploads: [Upload], event: Span, local_zone: Zone) -> [Unr
   })
 }
 
-spec fn is_from_interval_file(reading: Reading, uploads: [Upload]) -> Bool {
+pub spec fn is_from_interval_file(reading: Reading, uploads: [Upload]) -> Bool {
   1 <= reading.file <= uploads.size and uploads[reading.file - 1].kind is :intervals
 }
 

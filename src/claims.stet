@@ -45,6 +45,12 @@ fn terms_for(
   event_id: Str,
   now: Moment,
 ) -> Terms {
+  claim if succeeds {
+    state.managers.row(facility_id) == caller.id
+      and state.events.row(event_id)?.span == result.event
+      and result.event.ends_at() <= now
+  }
+
   viewer = access.claimant_for(state, caller, facility_id)
   event = error.found(state.events.get(event_id)).span
   if now < event.ends_at() {
@@ -99,30 +105,60 @@ fn submit(
   terms = terms_for(database.state(), caller, facility, event, Clock.now())
   response = slots.try_run(uploads_per_member, caller.id, () => {
     uploads = claim_form.receive(request.header("content-type"), () => out.next_chunk(request))
-    verdict = request.compute(() => {
-      local_zone = local_time.zone_named(terms.facility.time_zone)
-      assessment.assess(uploads, terms.event, terms.facility.baseline_wh, local_zone)
-    })
-
-    match verdict {
-      :accepted(settled) => keep(caller, facility, event, terms, uploads, settled)
-      :rejected(rejection) => http.json(422, json.encode(rejection))
-    }
+    decide(caller, facility, event, terms, uploads, request)
   }) else fail error.new(429, "You have too many uploads under way.", code: "busy")
 
   out.send(response)
 }
 
-// Saves the files and the settlement in one change.
-fn keep(
+fn decide(
   caller: SignedIn<Text>,
   facility_id: Str,
   event_id: Str,
   terms: Terms,
   uploads: [Upload],
-  settled: Settlement,
+  request: Request,
 ) -> Response {
-  contents = uploads.map(upload => upload.content[..])
+  verdict = request.compute(() => {
+    local_zone = local_time.zone_named(terms.facility.time_zone)
+    assessment.assess(uploads, terms.event, terms.facility.baseline_wh, local_zone)
+  })
+
+  match verdict {
+    :accepted(settled) => keep(caller, facility_id, event_id, Approved { terms, uploads, settled })
+    :rejected(rejection) => http.json(422, json.encode(rejection))
+  }
+}
+
+// A claim that's ready to be saved. The store's rules are proved from its claims.
+type Approved { terms: Terms, uploads: [Upload], settled: Settlement }
+  claim @settled.intervals.size == @terms.event.size()
+  claim every i, interval in @settled.intervals {
+    interval.reading.quarter_hour == @terms.event.first + i
+      and assessment.is_from_interval_file(interval.reading, @uploads)
+  }
+
+// `stored` has a file for each upload.
+fn Approved.to_claim(self, now: Moment, manager: Str, stored: [attachments.File]) -> Claim {
+  claim result.covers(@terms.event) and result.is_traceable()
+  claim result.settlement == @settled and result.time_zone == @terms.facility.time_zone
+
+  Claim {
+    accepted_at: now,
+    submitted_by: manager,
+    time_zone: @terms.facility.time_zone,
+    settlement: @settled,
+    files: List.filled_by(@uploads.size, i => KeptFile {
+      kind: @uploads[i].kind,
+      name: @uploads[i].name,
+      stored: stored[i],
+    }),
+  }
+}
+
+// Saves the files and the settlement in one change.
+fn keep(caller: SignedIn<Text>, facility_id: Str, event_id: Str, approved: Approved) -> Response {
+  contents = approved.uploads.map(upload => upload.content[..])
   folder = database.upload_folder()
   summary = attachments.create_many(
     rules.caller(caller),
@@ -132,25 +168,15 @@ fn keep(
     database,
     (state, tx, stored) => {
       // Much can change during a slow upload, so everything is checked again.
-      if terms_for(state, caller, facility_id, event_id, tx.now) != terms {
+      if terms_for(state, caller, facility_id, event_id, tx.now) != approved.terms {
         fail error.conflict(
           "The facility was changed during the upload, so send it again.",
           code: "facility_changed",
         )
       }
 
-      accepted = Claim {
-        accepted_at: tx.now,
-        submitted_by: (tx.members.get(tx.user_id) else panic("the caller is a member")).name,
-        time_zone: terms.facility.time_zone,
-        settlement: settled,
-        files: List.filled_by(uploads.size, i => KeptFile {
-          kind: uploads[i].kind,
-          name: uploads[i].name,
-          stored: stored[i],
-        }),
-      }
-
+      manager = tx.members.get(tx.user_id) else panic("the caller is a member")
+      accepted = approved.to_claim(tx.now, manager.name, stored)
       state.claims.insert((facility_id, event_id), Private(facility_id, accepted))
       records.summarize(event_id, accepted)
     },

@@ -21,8 +21,8 @@ import ./records
 import ./state { database }
 
 // With the claims on `viewer_for`, these show that a facility's rows are only opened for its
-// manager, an auditor or the operator, apart from indexing the quarter-hours that it has claimed.
-claim never uses private_rows.read_as except [access.viewer_for]
+// manager, an auditor or the operator, apart from indexing a new claim and checking it.
+claim never uses private_rows.read_as except [access.viewer_for, state.State.rules]
 claim never uses private_rows.Private.read_for_index except [state.ClaimIndexes.add_keys]
 
 fn add_routes(edit router: http.Router<Text>) {

@@ -37,6 +37,21 @@ pub data Claim {
   files: List<KeptFile>,
 }
 
+// Whether it has each of the event's quarter-hours once, in order, and no others.
+pub fn Claim.covers(self, event: Span) -> Bool {
+  @settlement.intervals.size == event.size() and every i, interval in @settlement.intervals {
+    interval.reading.quarter_hour == event.first + i
+  }
+}
+
+// Whether each reading points to one of the claim's own interval files.
+pub fn Claim.is_traceable(self) -> Bool {
+  @settlement.intervals.all(interval => {
+    1 <= interval.reading.file <= @files.size
+      and @files[interval.reading.file - 1].kind is :intervals
+  })
+}
+
 // The ids of a claim's facility and its event.
 pub type ClaimKey = (Text, Text)
 
@@ -110,5 +125,24 @@ pub State is saved_state.Stored {
 
     events_exist = claims.all_changes(before.claims, ((_, event_id), _, _) => events.has(event_id))
     tx.guard_rule("a claim's event stays as it was", events_are_fixed and events_exist)
+
+    // The index of credited quarter-hours and the sheet both rely on these two.
+    claims_cover_events = claims.all_changes(before.claims, ((_, event_id), _, stored) => {
+      row = stored else return true
+      accepted = row.read(private_rows.read_as(row.owner)) else return false
+      events.get(event_id) is some(event) and accepted.covers(event.span)
+    })
+
+    kept_covering = tx.keeps_rule("a claim has just its event's quarter-hours", claims_cover_events)
+    proved require kept_covering
+
+    readings_have_files = claims.all_changes(before.claims, (_, _, stored) => {
+      row = stored else return true
+      accepted = row.read(private_rows.read_as(row.owner)) else return false
+      accepted.is_traceable()
+    })
+
+    kept_files = tx.keeps_rule("a reading is from its claim's interval file", readings_have_files)
+    proved require kept_files
   }
 }

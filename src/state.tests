@@ -1,23 +1,33 @@
 // These tests break each rule in `State.rules` on purpose. The routes never do, so nothing else
 // would notice if a rule were weakened or removed.
-import ./settlement { Reading }
+import ./settlement { Reading, WattHours }
 
 fn event_during(first: Int, end: Int) -> Event {
   Event { name: "Peak", time_zone: "UTC", span: Span { first, end } }
 }
 
-fn claim_for(facility_id: Str, quarter_hour: QuarterHour) -> Private<Claim> {
-  reading = Reading { quarter_hour, used_wh: 1, file: 1, line: 2 }
-  outcome =
-    settlement.settle(Span { first: quarter_hour, end: quarter_hour + 1 }, [5], [reading], [])
+// Its last reading points to `file`. File 1 is an interval file, and file 2 is the log.
+fn claim_during(facility_id: Str, span: Span, file: Int = 1) -> Private<Claim> {
+  readings = List.filled_by(span.size(), i => Reading {
+    quarter_hour: span.first + i,
+    used_wh: 1,
+    file: if i == span.size() - 1 { file } else { 1 },
+    line: i + 2,
+  })
+
+  outcome = settlement.settle(span, List<WattHours>.filled(span.size(), 5), readings, [])
   :accepted(settled) = outcome else panic("it's complete")
   Private(facility_id, Claim {
     accepted_at: Moment.epoch(),
     submitted_by: "ann",
     time_zone: "UTC",
     settlement: settled,
-    files: [],
+    files: Kind.all.map(kind => KeptFile { kind, name: "a.csv", stored: attachments.fake_file() }),
   })
+}
+
+fn claim_for(facility_id: Str, quarter_hour: QuarterHour) -> Private<Claim> {
+  claim_during(facility_id, Span { first: quarter_hour, end: quarter_hour + 1 })
 }
 
 // Ann manages the mill, which has a claim for quarter-hour 3.
@@ -25,18 +35,23 @@ fn state_with_claim() -> State {
   var state = State {}
   state.events.put("peak", event_during(3, 4))
   state.events.put("later", event_during(4, 5))
+  state.events.put("evening", event_during(10, 14))
   state.managers.put("mill", "ann")
   state.claims.put(("mill", "peak"), claim_for("mill", 3))
   state
 }
 
-// Returns whether the rules let this user make this edit.
-fn is_allowed(user_id: Str, role: Int, make_edit: fn(edit State)) -> Bool {
+// Returns the name of the first rule that this user would break by making this edit.
+fn rule_broken_by(user_id: Str, role: Int, make_edit: fn(edit State)) -> Text? {
   before = state_with_claim()
   var after = copy before, tx = saved_state.fake_tx(user_id, Moment.epoch(), role)
   make_edit(edit after)
   saved_state.run_rules(before, after, edit tx)
-  tx.broken_rule is none
+  "{(try tx.broken_rule).text()}"
+}
+
+fn is_allowed(user_id: Str, role: Int, make_edit: fn(edit State)) -> Bool {
+  rule_broken_by(user_id, role, make_edit) is none
 }
 
 test "only the operator changes the events" {
@@ -56,11 +71,9 @@ test "only the operator changes a facility or its manager" {
 test "an accepted claim is never changed or removed" {
   role = each(0..=2)
   expect not is_allowed("ann", role, state => state.claims.remove(("mill", "peak")))
-  expect not is_allowed(
-    "ann",
-    role,
-    state => state.claims.put(("mill", "peak"), claim_for("mill", 9)),
-  )
+  changed = claim_for("mill", 9)
+  expect rule_broken_by("ann", role, state => state.claims.put(("mill", "peak"), changed))
+    == "an accepted claim is never changed or removed"
 }
 
 test "only its manager claims for a facility" {
@@ -86,9 +99,24 @@ test "a claim's event stays as it was" {
   expect is_allowed("grid", 2, state => state.events.remove("later"))
   expect not is_allowed("grid", 2, state => state.events.remove("peak"))
   expect not is_allowed("grid", 2, state => state.events.put("peak", event_during(0, 9)))
-  expect not is_allowed(
-    "ann",
-    0,
-    state => state.claims.insert(("mill", "unknown"), claim_for("mill", 4)),
-  )
+  stray = claim_for("mill", 4)
+  expect rule_broken_by("ann", 0, state => state.claims.insert(("mill", "unknown"), stray))
+    == "a claim's event stays as it was"
+}
+
+test "a claim has just its event's quarter-hours" {
+  span = Span { first: each(9..=11), end: each(13..=15) }
+  added = claim_during("mill", span)
+  broken = rule_broken_by("ann", 0, state => state.claims.insert(("mill", "evening"), added))
+  if span == (Span { first: 10, end: 14 }) {
+    expect broken is none
+  } else {
+    expect broken == "a claim has just its event's quarter-hours"
+  }
+}
+
+test "a reading is from its claim's interval file" {
+  added = claim_during("mill", Span { first: 10, end: 14 }, file: each(-1, 0, 2, 3))
+  expect rule_broken_by("ann", 0, state => state.claims.insert(("mill", "evening"), added))
+    == "a reading is from its claim's interval file"
 }
