@@ -45,10 +45,20 @@ fn terms_for(
   event_id: Str,
   now: Moment,
 ) -> Terms {
+  claim succeeds
+    == (state.managers.row(facility_id) == caller.id
+      and state.facilities.row(facility_id)?.owner == facility_id
+      and state.events.row(event_id) is some(called)
+      and called.span.ends_at() <= now
+      and not state.is_credited_during(facility_id, called.span))
+
   claim if succeeds {
-    state.managers.row(facility_id) == caller.id
-      and state.events.row(event_id)?.span == result.event
-      and result.event.ends_at() <= now
+    state.events.row(event_id)?.span == result.event
+      and state.facilities.row(facility_id) == Private(facility_id, result.facility)
+  }
+
+  claim if not access.may_see(state, caller, facility_id) {
+    fails refusal and identical(refusal, error.not_found())
   }
 
   viewer = access.claimant_for(state, caller, facility_id)
@@ -119,6 +129,25 @@ fn decide(
   uploads: [Upload],
   request: Request,
 ) -> Response {
+  spec facility_zone = local_time.zone_named(terms.facility.time_zone)
+  spec expected = assessment.assess(uploads, terms.event, terms.facility.baseline_wh, facility_zone)
+
+  claim before keep(_, kept_facility, kept_event, approved) {
+    kept_facility == facility_id
+      and kept_event == event_id
+      and approved.terms == terms
+      and approved.uploads == uploads
+      and expected is :accepted(settled)
+      and approved.settled == settled
+  }
+
+  claim if succeeds {
+    match expected {
+      :accepted(_) => keep returned _
+      :rejected(rejection) => identical(result, http.json(422, json.encode(rejection)))
+    }
+  }
+
   verdict = request.compute(() => {
     local_zone = local_time.zone_named(terms.facility.time_zone)
     assessment.assess(uploads, terms.event, terms.facility.baseline_wh, local_zone)

@@ -124,7 +124,8 @@ pub State is saved_state.Stored {
     })
 
     events_exist = claims.all_changes(before.claims, ((_, event_id), _, _) => events.has(event_id))
-    tx.guard_rule("a claim's event stays as it was", events_are_fixed and events_exist)
+    kept_event = tx.keeps_rule("a claim's event stays as it was", events_are_fixed and events_exist)
+    proved require kept_event
 
     // The index of credited quarter-hours and the sheet both rely on these two.
     claims_cover_events = claims.all_changes(before.claims, ((_, event_id), _, stored) => {
