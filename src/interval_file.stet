@@ -16,10 +16,10 @@ pub fn read(content: [u8], file: Int, event: Span, local_zone: Zone) -> List<Rea
     }
   }
 
-  var readings = List<Reading>(), previous: Moment? = none
+  var readings = List<Reading>(), furthest: Moment? = none
   uploaded_csv.each_row(content, ["start"], row => {
-    start = read_start(row, previous, event, local_zone) else return
-    previous = start
+    start = read_start(row, furthest, event, local_zone) else return
+    furthest = max(furthest else start, start)
     if not touches(event, start) { return }
 
     quarter_hour =
@@ -36,11 +36,11 @@ fn touches(event: Span, start: Moment) -> Bool {
 }
 
 // Returns none for a time that can't be placed, but is outside the event however it's read.
-fn read_start(row: csv.Reader, previous: Moment?, event: Span, local_zone: Zone) -> Moment? {
+fn read_start(row: csv.Reader, furthest: Moment?, event: Span, local_zone: Zone) -> Moment? {
   match uploaded_csv.read_time(row, "start", local_zone) {
     :unique(start) => start
     :ambiguous(first, second) => {
-      if pass_after(previous, first, second) is some(start) { return start }
+      if pass_after(furthest, first, second) is some(start) { return start }
       if not touches(event, first) and not touches(event, second) { return none }
       fail bad_row(
         row,
@@ -57,8 +57,8 @@ fn read_start(row: csv.Reader, previous: Moment?, event: Span, local_zone: Zone)
 // Many meters write no offsets, and just list the repeated hour twice. So such a time is its first
 // pass until the rows have moved beyond that. If they're beyond the second too, they aren't in
 // order, and nothing says which it is.
-fn pass_after(previous: Moment?, first: Moment, second: Moment) -> Moment? {
-  reached = previous else return first
+fn pass_after(furthest: Moment?, first: Moment, second: Moment) -> Moment? {
+  reached = furthest else return first
   if reached < first { first } else if reached <= second { second } else { none }
 }
 

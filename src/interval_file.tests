@@ -43,6 +43,15 @@ test "the repeated hour isn't guessed at if the rows are newest first" {
     == [(8, 1), (4, 2)]
 }
 
+test "the repeated hour isn't guessed at after the rows have jumped back" {
+  file = fall_back_file(["02:00,1", "00:45,2", "01:00,3"])
+  expect usage(file, fall_back_day()) fails Unreadable { line: 4, .. }
+
+  // The rows have been in the second pass, so the last one can't be the first.
+  expect usage(fall_back_file(["01:45,1", "01:00,2", "00:45,3", "01:15,4"]), fall_back_day())
+    == [(7, 1), (8, 2), (3, 3), (9, 4)]
+}
+
 test "a time that the clocks skip is refused, unless the event is at another hour" {
   file = "start,wh\n2026-03-08 02:15,0\n"
   expect usage(file, spring_forward_day()) fails Unreadable { line: 2, .. }
