@@ -43,6 +43,8 @@ test "a form that's cut short is refused" {
 }
 
 test "a form can reach its limits, but not pass them" {
+  expect send([file("log", "x", "n".repeat(255))]).size == 1
+  expect send([file("log", "x"), file("intervals", "x".repeat((1 << 20) + 1))]).size == 2
   expect send([file("log", "x".repeat(1 << 20))]).size == 1
   expect send([file("log", "x".repeat((1 << 20) + 1))]) fails error.Error { status: 413, .. }
 

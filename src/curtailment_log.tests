@@ -20,6 +20,20 @@ test "a log's times are local unless they have an offset" {
   ]
 }
 
+// A period that went unread would never be checked against the event.
+test "every row gives one period, however they overlap" (minutes: List<(u16, u8)>) {
+  midnight = moment("2026-07-14T00:00:00Z")
+  var log = "shed,restored\n", expected = List<Period>()
+  for at, (offset, length) in minutes + [(0, 0), (0, 0), (0, 0)] {
+    shed = midnight + 1m * Int(offset)
+    restored = shed + 1m * Int(length)
+    log.add("{shed},{restored}\n")
+    expected.push(Period { line: at + 2, shed, restored })
+  }
+
+  expect read(log, new_york()) == expected
+}
+
 test "a period that's unfinished, backward or in doubt is refused" {
   (row, expected) = each(
     ("2026-07-14 15:00,", "restored must be a time such as 2027-07-14 15:00"),

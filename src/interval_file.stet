@@ -32,6 +32,10 @@ pub fn read(content: [u8], file: Int, event: Span, local_zone: Zone) -> List<Rea
 
 // Whether any part of a reading that begins at `start` is in the event.
 fn touches(event: Span, start: Moment) -> Bool {
+  claim if quarter_hours.starting_at(start) is some(quarter_hour) {
+    result == (event.first <= quarter_hour < event.end)
+  }
+
   start + quarter_hours.length > event.starts_at() and start < event.ends_at()
 }
 
@@ -55,7 +59,7 @@ fn read_start(row: csv.Reader, furthest: Moment?, event: Span, local_zone: Zone)
 }
 
 // Many meters write no offsets, and just list the repeated hour twice. So such a time is its first
-// pass until the rows have moved beyond that. If they're beyond the second too, they aren't in
+// pass until the rows have reached that one. If they're beyond the second too, they aren't in
 // order, and nothing says which it is.
 fn pass_after(furthest: Moment?, first: Moment, second: Moment) -> Moment? {
   reached = furthest else return first

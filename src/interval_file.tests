@@ -34,6 +34,22 @@ test "a gap in the first pass of the repeated hour isn't filled from the second"
   expect usage(file, fall_back_day()) == [(4, 1), (6, 2), (8, 3), (9, 4), (9, 5)]
 }
 
+test "a time that comes twice running in the repeated hour is one pass and then the other" {
+  expect usage(fall_back_file(["01:45,1", "01:45,2"]), fall_back_day()) == [(7, 1), (11, 2)]
+}
+
+test "a time that can't be placed is refused if either way of reading it is in the event" {
+  (file, from, to) = each(
+    (fall_back_file(["02:00,1", "01:30,2"]), "2026-11-01T05:30:00Z", "2026-11-01T05:45:00Z"),
+    (fall_back_file(["02:00,1", "01:30,2"]), "2026-11-01T06:30:00Z", "2026-11-01T06:45:00Z"),
+    (skipped_time_file(), "2026-03-08T06:15:00Z", "2026-03-08T06:30:00Z"),
+    (skipped_time_file(), "2026-03-08T07:15:00Z", "2026-03-08T07:30:00Z"),
+  )
+  expect usage(file, span(from, to)) fails Unreadable { line: 3, .. }
+}
+
+fn skipped_time_file() -> Text { "start,wh\n2026-03-08 00:00,1\n2026-03-08 02:15,2" }
+
 test "the repeated hour isn't guessed at if the rows are newest first" {
   file = fall_back_file(["02:00,1", "01:45,2", "01:30,3"])
   event = span("2026-11-01T01:30:00-04:00", "2026-11-01T01:45:00-04:00")
@@ -64,6 +80,40 @@ test "a file may be in kWh and UTC, with other columns, blank rows and a byte-or
   expect usage(file, afternoon()) == [(1, 1250)]
 }
 
+// The rows are in any order, and may be doubled or up to an hour outside the event.
+test "every row in the event gives one reading, with its own energy and line" (
+  rows: List<(u8, WattHours)>,
+) {
+  (event, is_kwh) = (afternoon(), each(false, true))
+  var file: Text = if is_kwh { "start,kwh\n" } else { "start,wh\n" }, expected = List<Reading>()
+  for at, (place, used_wh) in rows {
+    position = Int(place % 12)
+    energy: Text = if is_kwh {
+      "{used_wh / 1000}.{(used_wh % 1000).zero_pad(3)}"
+    } else {
+      "{used_wh}"
+    }
+
+    file.add("2026-07-14 {14 + position / 4}:{(position % 4 * 15).zero_pad(2)} , {energy} \n")
+    if 4 <= position < 8 {
+      quarter_hour = event.first + position - 4
+      expected.push(Reading { quarter_hour, used_wh, file: 7, line: at + 2 })
+    }
+  }
+
+  expect read(file, 7, event, helpers.new_york()) == expected
+}
+
+test "a file may have 1,000 columns, and no more" {
+  expect usage(wide_file(1000), afternoon()) == [(0, 5)]
+  expect usage(wide_file(1001), afternoon()) fails Unreadable { line: 1, .. }
+}
+
+fn wide_file(columns: Int) -> Text {
+  names = List<Text>.filled_by(columns - 2, i => "c{i},").join("")
+  "{names}start,wh\n{",".repeat(columns - 2)}2026-07-14 15:00,5"
+}
+
 test "a row outside the event needs only a time" {
   expect usage("start,wh\n2026-07-14 14:45,\n2026-07-14 16:00,-5\n2026-07-14 16:07,1", afternoon())
     == []
@@ -79,6 +129,7 @@ test "a file that can't be read says where" {
     ("start,wh\n\n7/14/26 15:00,1", 3),
     ("start,wh\n2026-07-14 15:05,1", 2),
     ("start,wh\n2026-07-14 14:50,1", 2),
+    ("start,wh\n2026-07-14 15:59,1", 2),
     ("start,wh\n2026-07-14 15:00,", 2),
     ("start,wh\n2026-07-14 15:00,-1", 2),
     ("start,wh\n2026-07-14 15:00,1.5", 2),
