@@ -497,6 +497,193 @@ test "whatever fails, a claim is kept whole or not at all, and an accepted one i
   })
 }
 
+// ## Against a plain model
+
+type Site = mill | dairy
+
+// Events on the fall-back day, as positions among its 100 quarter-hours. Some of them overlap.
+table Called | first: Int | end: Int {
+  night      | 2          | 6
+  change     | 5          | 10
+  repeat     | 8          | 12
+  late       | 98         | 100
+}
+
+type Flaw = row_dropped | row_doubled | late_restore
+
+type Action =
+  | claim_well(Site, Called, u8)
+  | claim_badly(Site, Called, Flaw)
+  | set_baseline(Site, u8)
+  | hand_over(Site)
+  | withdraw(Called)
+  | crash
+
+type Actions = List<Action> where it.size <= 12
+
+data ModelClaim { called: Called, sheet: List<Text>, reduction_wh: Int, file: Text }
+
+// `manager` is 0 for Ann and 1 for Bo.
+data ModelSite { path: Text, manager: Size, slope: Int = 0, claims: List<ModelClaim> = [] }
+
+// The model tells the time by itself, so that it shares no mistake with the server.
+fn clock_position(position: Int) -> Int {
+  if position < 8 { position } else { position - 4 }
+}
+
+fn written(position: Int) -> Text {
+  if position == 100 { return "2026-11-02T00:00:00-05:00" }
+  (hour, minute) = (clock_position(position) / 4, position % 4 * 15)
+  "2026-11-01T{hour.zero_pad(2)}:{minute.zero_pad(2)}:00-0{if position < 8 { 4 } else { 5 }}:00"
+}
+
+fn ModelSite.details(self) -> Text {
+  baseline_wh = List.filled_by(96, i => 1000 + @slope * i)
+  details_with(["ann", "bo"][@manager], baseline_wh, "America/New_York")
+}
+
+fn ModelSite.settle(self, called: Called, seed: Int) -> ModelClaim {
+  var model = ModelClaim { called, sheet: [], reduction_wh: 0, file: "start,wh\n" }
+  for position in called.first..called.end {
+    baseline_wh = 1000 + @slope * clock_position(position)
+    used_wh = (seed + 1) * position * 97 % 2000
+    saved_wh = if used_wh < baseline_wh { baseline_wh - used_wh } else { 0 }
+    line = model.sheet.size + 2
+    model.file.add("{written(position)},{used_wh}\n")
+    model.sheet.push("{written(position)},{baseline_wh},{used_wh},{saved_wh},1,meter.csv,{line}")
+    model.reduction_wh += saved_wh
+  }
+
+  model
+}
+
+// Makes a claim as each member, and adds it to the model if it should be accepted.
+fn ModelSite.try_claim(
+  edit self,
+  clients: [TestClient],
+  event_id: Str,
+  is_withdrawn: Bool,
+  model: ModelClaim,
+  flaw: Flaw?,
+) {
+  called = model.called
+  row = model.file.lines()[1]
+  files: List<Text> = match flaw {
+    some(:row_dropped) => [model.file.replace(row, "")]
+    some(:row_doubled) => [model.file, "start,wh\n{row}"]
+    _ => [model.file]
+  }
+
+  var log = "shed,restored\n{written(called.first)},{written(called.end)}\n"
+  if flaw == :late_restore { log.add("{written(called.first)},2026-11-02T00:01\n") }
+
+  overlaps = @claims.any(kept => kept.called.first < called.end and called.first < kept.called.end)
+  status = if is_withdrawn {
+    404
+  } else if overlaps {
+    409
+  } else if flaw is none {
+    201
+  } else {
+    422
+  }
+
+  path = "{@path}/claims/{event_id}"
+  expect upload(clients[1 - @manager], path, files, log).status() == 404
+  expect upload(clients[@manager], path, files, log).status() == status
+  if status == 201 { @claims.push(model) }
+}
+
+fn ModelSite.check_records(self, clients: [TestClient], event_ids: [Text]) {
+  manager = clients[@manager]
+  expect clients[1 - @manager].get("{@path}/claims").status() == 404
+  listed = manager.get("{@path}/claims")
+  expect listed.int_at("items.size") == @claims.size
+
+  // The latest event to be called comes first.
+  for i, model in @claims.sorted_by(kept => -Int(kept.called)) {
+    event_id = event_ids[Int(model.called)]
+    expect listed.text_at("items.{i}.event") == event_id
+    expect listed.int_at("items.{i}.reduction_wh") == model.reduction_wh
+    path = "{@path}/claims/{event_id}"
+    expect sheet_of(manager, path)[1..].map(row => row.join(",")) == model.sheet
+    expect manager.get("{path}/files/1").body == model.file
+  }
+}
+
+fn check_against_model(actions: [Action]) {
+  with_server(() => {
+    (grid, clients) = (log_in("grid"), [sign_up("ann"), sign_up("bo")])
+    event_ids = Called.all.map(called => {
+      call_event(grid, written(called.first), written(called.end)).text_at("id")
+    })
+
+    var withdrawn = List<Called>()
+    var sites = [
+      ModelSite { path: register(grid, "ann"), manager: 0 },
+      ModelSite { path: register(grid, "bo"), manager: 1 },
+    ]
+
+    for action in actions {
+      match action {
+        :claim_well(at, called, seed) => {
+          edit site = sites[Int(at)]
+          model = site.settle(called, Int(seed))
+          site.try_claim(clients, event_ids[Int(called)], withdrawn.has(called), model, none)
+        }
+        :claim_badly(at, called, flaw) => {
+          edit site = sites[Int(at)]
+          model = site.settle(called, 0)
+          site.try_claim(clients, event_ids[Int(called)], withdrawn.has(called), model, flaw)
+        }
+        :set_baseline(at, slope) => {
+          edit site = sites[Int(at)]
+          site.slope = Int(slope)
+          expect grid.put(site.path, site.details()).status() == 204
+        }
+        :hand_over(at) => {
+          edit site = sites[Int(at)]
+          site.manager = 1 - site.manager
+          expect grid.put(site.path, site.details()).status() == 204
+        }
+        :withdraw(called) => {
+          is_claimed = sites.any(site => site.claims.any(kept => kept.called == called))
+          status = if withdrawn.has(called) { 404 } else if is_claimed { 409 } else { 204 }
+          expect grid.delete("/events/{event_ids[Int(called)]}").status() == status
+          if status == 204 { withdrawn.push(called) }
+        }
+        :crash => {
+          kill()
+          start([])
+        }
+      }
+
+      for site in sites { site.check_records(clients, event_ids) }
+    }
+  })
+}
+
+test "the server agrees with a plain model of claims" (actions: Actions) {
+  set_time_limit(2m)
+  check_against_model(actions)
+}
+
+test "two facilities that claim for the same events keep their own records" {
+  check_against_model([
+    :set_baseline(:mill, 7),
+    :claim_well(:mill, :repeat, 1),
+    :claim_well(:dairy, :repeat, 2),
+    :withdraw(:repeat),
+    :set_baseline(:mill, 20),
+    :claim_well(:mill, :change, 3),
+    :claim_badly(:mill, :night, :late_restore),
+    :claim_well(:mill, :night, 4),
+    :hand_over(:mill),
+    :crash,
+    :claim_well(:mill, :late, 5),
+  ])
+}
+
 // ## Privacy
 
 test "another manager can't tell that a facility exists, or that it has claimed" {
