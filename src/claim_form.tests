@@ -48,6 +48,13 @@ test "a form can reach its limits, but not pass them" {
   expect send([file("log", "x".repeat(1 << 20))]).size == 1
   expect send([file("log", "x".repeat((1 << 20) + 1))]) fails error.Error { status: 413, .. }
 
+  half = "x".repeat(8 << 20)
+  expect send([
+    file("log", "x"),
+    file("intervals", half),
+    file("intervals", half),
+  ]) fails error.Error { status: 413, .. }
+
   var parts: List<Part> = [file("log", "x")]
   for _ in 1..500 { parts.push(file("intervals", "x")) }
   expect send(parts).size == 500

@@ -1,7 +1,9 @@
 // These tests run the real server on a simulated network, disk and clock, from 1 March 2027.
+import codec
 import csv
 import json
 import multipart
+import sha256
 import tasks
 import server/access_test { Customer }
 import server/request_search
@@ -138,6 +140,26 @@ test "a facility is seen by its manager and the operator, and changed only by th
   })
 }
 
+test "the operator pages through every facility, and a manager through their own" {
+  with_server(() => {
+    (grid, ann, _) = (log_in("grid"), sign_up("ann"), sign_up("bo"))
+    paths = ["ann", "bo", "ann"].map(manager => register(grid, manager))
+    expect listed_facilities(grid) == paths
+    expect listed_facilities(ann) == [paths[0], paths[2]]
+  })
+}
+
+// Returns their paths, asking for one at a time.
+fn listed_facilities(client: TestClient) -> List<Text> {
+  var paths = List<Text>(), from = ""
+  loop {
+    page = client.get("/facilities?limit=1&from={from}")
+    if page.int_at("items.size") > 0 { paths.push("/facilities/{page.text_at("items.0.id")}") }
+    if page.json_at("next") == "null" { return paths }
+    from = page.text_at("next")
+  }
+}
+
 test "a facility needs a member to manage it, and a whole day's baseline" {
   with_server(() => {
     (grid, _) = (log_in("grid"), sign_up("ann"))
@@ -153,10 +175,11 @@ test "a facility needs a member to manage it, and a whole day's baseline" {
 fn upload(client: TestClient, path: Str, interval_files: [Text], log: Str) -> Reply {
   parts =
     interval_files.map(file => multipart.Part.file("intervals", "meter.csv", "text/csv", file))
-  form = multipart.encode(parts + [:file("log", "log.csv", "text/csv", log)]) catch e {
-    panic("{e}")
-  }
+  send_form(client, path, parts + [:file("log", "log.csv", "text/csv", log)])
+}
 
+fn send_form(client: TestClient, path: Str, parts: [multipart.Part]) -> Reply {
+  form = multipart.encode(parts) catch e { panic("{e}") }
   client.with_header("content-type", form.content_type).call_with_bytes("POST", path, form.body)
 }
 
@@ -352,6 +375,35 @@ test "the form and the sheet take each baseline from the facility's clock, as th
   })
 }
 
+test "the summary, the sheet and the downloads agree about which file is which" {
+  with_server(() => {
+    (grid, ann) = (log_in("grid"), sign_up("ann"))
+    path = claim_path(grid, register(grid, "ann"))
+    sent: List<(Text, Text, Text)> = [
+      ("intervals", "late.csv", "start,wh\n2026-07-14 15:30,3\n2026-07-14 15:45,4"),
+      ("log", "log.csv", july_log),
+      ("intervals", "early.csv", "start,wh\n2026-07-14 15:15,2\n2026-07-14 15:00,1"),
+    ]
+    parts = sent.map(part => multipart.Part.file(part.0, part.1, "text/csv", part.2))
+    began = Clock.now()
+    summary = send_form(ann, path, parts)
+    expect began <= helpers.moment(summary.text_at("accepted_at")) <= Clock.now()
+
+    for i, (kind, name, content) in sent {
+      listed = json.object().put("file", i + 1).put("kind", kind).put("name", name)
+      digest = codec.hex(sha256.sha256(content))
+      expect summary.json_at("files.{i}")
+        == listed.put("bytes", content.size).put("sha256", digest).finish()
+
+      download = grid.get("{path}/files/{i + 1}")
+      expect download.body == content and download.header("content-disposition").contains(name)
+    }
+
+    expect sheet_of(grid, path)[1..].map(row => row[4..].join(","))
+      == ["3,early.csv,3", "3,early.csv,2", "1,late.csv,2", "1,late.csv,3"]
+  })
+}
+
 test "files come back byte for byte, and a file's name can't run as a formula" {
   with_server(() => {
     (grid, ann) = (log_in("grid"), sign_up("ann"))
@@ -476,6 +528,35 @@ test "a member has at most four uploads under way" {
     statuses = tasks.map_index(5, _ => upload(slow, path, [], july_log).status())
     expect statuses.sorted() == [422, 422, 422, 422, 429]
     expect claim_july(ann, path).status() == 201
+  })
+}
+
+test "one member's uploads don't hold up another's" {
+  with_server(() => {
+    (grid, ann, bo) = (log_in("grid"), sign_up("ann"), sign_up("bo"))
+    (anns, bos) = (claim_path(grid, register(grid, "ann")), claim_path(grid, register(grid, "bo")))
+    statuses = tasks.map_index(5, i => {
+      if i < 4 {
+        return upload(ann.with_slow_body(20s), anns, [], july_log).status()
+      }
+
+      wait(10s)
+      claim_july(bo, bos).status()
+    })
+
+    expect statuses == [422, 422, 422, 422, 201]
+  })
+}
+
+// This client sends a body in a fixed number of pieces, so a slower one has longer silences.
+test "an upload may be slow, but not silent for a minute" {
+  with_server(() => {
+    (grid, ann) = (log_in("grid"), sign_up("ann"))
+    path = claim_path(grid, register(grid, "ann"))
+    patient = ann.with_timeout(1h)
+    expect claim_july(patient.with_slow_body(29m), path).status() == 408
+    expect ann.get(path).status() == 404
+    expect claim_july(patient.with_slow_body(15m), path).status() == 201
   })
 }
 
