@@ -59,6 +59,8 @@ pub data ClaimIndexes { event: store.Index<Text>, credited: store.Index<(Text, Q
 
 pub ClaimIndexes is store.Indexes<ClaimKey, Private<Claim>> {
   fn add_keys(edit self, key: ClaimKey, stored: Private<Claim>) {
+    claim @event.has(key.1)
+
     @event.add(key.1)
 
     // These are unique, so the store won't credit a facility twice even if two events overlap.
@@ -84,6 +86,11 @@ pub State is store.Tables
 pub const database = saved_state.Database<State>.new()
 
 pub fn State.has_claims_for(self, event_id: Str) -> Bool {
+  // The rule that a claim's event stays as it was relies on this.
+  claim every key: ClaimKey {
+    if key.1 == event_id and @claims.row(key) is not none { result }
+  }
+
   @claims.count_by(it => it.event, event_id) > 0
 }
 
