@@ -21,7 +21,9 @@
 4. No facility is credited twice for the same quarter-hour.
 5. An accepted claim's files and settlement sheet are never changed or lost, and a refused claim
    leaves nothing behind.
-6. Only a facility's manager can claim for it. Only they, the operator and the auditors can see it
+6. A saved claim has just its event's quarter-hours, and its sheet traces each one to one of the
+   claim's own interval files.
+7. Only a facility's manager can claim for it. Only they, the operator and the auditors can see it
    and its claims, and only the operator can set its baseline or call an event.
 
 ## Other rules

@@ -79,21 +79,43 @@ facility during the upload. If an upload gets no reply, it's safe to send it aga
 
 ## What's proved, and what isn't
 
-**Proved,** for any readings, log periods and baselines (src/settlement.stet):
-- They're accepted exactly when each quarter-hour of the event has one reading and every period lies
-  within the event. Otherwise the missing quarter-hours, the doubled ones and the periods outside are
-  all found, and no others.
+**The verdict is proved** for any uploaded files, starting from the readings and periods that each is
+parsed into (src/assessment.stet, src/settlement.stet):
+- A claim is accepted exactly when every file can be read, each quarter-hour of the event has one
+  reading across all the files, and every period lies within the event.
+- A rejection names every unreadable file. If there's none, it lists every missing quarter-hour,
+  every doubled one with its count, and every period outside the event, in order and with no others.
 - Each quarter-hour earns its baseline less its reading, or zero if that's negative. The reduction is
   their sum, and never exceeds the baseline's total.
+- That baseline is the amount for the time on the facility's clock, given the zone's UTC offset, in
+  the years 3 to 9983. The blank form shows the same amounts.
+- That rejection is what the 422 holds, and that settlement is what's handed on to be saved.
 
-**Also proved,** taking sign-in and the store on trust:
-- No route changes or removes an accepted claim's record.
-- A facility's details and claims are opened only for its manager, an auditor or the operator.
+**The saved data's rules are proved** for every route, taking the store on trust. They're checked on
+every save too (src/state.stet):
+- An accepted claim's record is never changed or removed, and nor is its event.
+- A claim is saved with each of its event's quarter-hours once, and no others.
+- Each of its readings points to one of its own interval files.
 
-**Checked on every save:** no facility is credited twice for a quarter-hour, only its manager adds a
-claim, only the operator changes events and facilities, and a claim's event stays as it was.
+**Access is proved,** taking sign-in and the store on trust (src/access.stet, src/claims.stet):
+- A facility's details and claims are opened only for its manager, an auditor or the operator, and
+  none of them is refused access. Otherwise only the store's rules and its index look inside.
+- The lookups behind the form, an upload, and a claim's summary, sheet and files give anyone else
+  the same 404, whether or not the facility or the claim exists.
+- The check that lets a claim in passes just for the manager, once the event is over, if no earlier
+  claim is found for that time. Finding one is only tested.
 
-**Only tested:** reading the form and its files, placing local times (including days of 92 and 100
-quarter-hours), picking each quarter-hour's baseline, and writing the replies and the sheet. So is
-keeping a claim and its files whole through races, crashes and disk faults. test/run.stet sends the
-largest claims to the built server.
+**Checked on every save, but not proved:** no facility is credited twice for a quarter-hour, only its
+manager adds a claim, and only the operator changes events and facilities.
+
+**Only tested:**
+- Taking the files out of the form, and parsing them so that no row or period is dropped or misread.
+- Reading and writing local times, including days of 92 and 100 quarter-hours and the repeated hour.
+- The files and lines that a rejection gives for a doubled quarter-hour, and writing the summaries
+  and the sheet.
+- That the settlement and the files are what's saved and sent back, and that they're kept whole
+  through races, crashes and disk faults.
+- Sequences of claims, new baselines, new managers and withdrawals, against a plain model.
+- That no reply, list or count tells another manager of a facility or its claims. How long a reply
+  takes isn't covered.
+- The largest claims, which test/run.stet sends to the built server.
