@@ -59,6 +59,18 @@ test "the repeated hour isn't guessed at if the rows are newest first" {
     == [(8, 1), (4, 2)]
 }
 
+test "a file that's newest first isn't guessed at if it begins in the repeated hour" {
+  second_pass = ["01:45,0", "01:30,0", "01:15,0", "01:00,0"]
+  first_pass = ["01:45,900", "01:30,900", "01:15,900", "01:00,900"]
+  event = span("2026-11-01T01:45:00-04:00", "2026-11-01T01:00:00-05:00")
+  expect usage(fall_back_file(second_pass[..] + first_pass), event) fails Unreadable { line: 4, .. }
+
+  // This one stops before the second pass, so it has no reading for the event.
+  later_event = span("2026-11-01T01:00:00-05:00", "2026-11-01T01:15:00-05:00")
+  file = fall_back_file(["01:15,1", "01:00,2", "00:45,3"])
+  expect usage(file, later_event) fails Unreadable { line: 4, .. }
+}
+
 test "the repeated hour isn't guessed at after the rows have jumped back" {
   file = fall_back_file(["02:00,1", "00:45,2", "01:00,3"])
   expect usage(file, fall_back_day()) fails Unreadable { line: 4, .. }
