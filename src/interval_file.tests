@@ -29,6 +29,29 @@ test "any event on a fall-back day gets its own rows from the day's file" (a: u8
     == List<(Int, Int)>.filled_by(to - from, i => (i, from + i))
 }
 
+// Each row's energy is its place in the day, so a reading shows where it belongs. The files are
+// each run of at least an hour's rows near the change, whose repeated hour is places 4 to 11.
+test "a reading is never moved to another quarter-hour, whichever way its file runs" {
+  (day, is_newest_first) = (fall_back_day(), each(false, true))
+
+  // A file that's oldest first and begins in the second pass looks like one with a gap (NOTES.md).
+  from = if is_newest_first { each(0..14) } else { each(0..8) }
+  for to in from + 4..=18 {
+    whole = meter_file(Span { first: day.first + from, end: day.first + to }, i => from + i)
+    rows = whole.lines()[1..]
+    file = "start,wh\n" + if is_newest_first { rows.reversed().join("\n") } else { rows.join("\n") }
+
+    for place in 0..18 {
+      found = usage(file, Span { first: day.first + place, end: day.first + place + 1 }) catch _ {
+        expect is_newest_first and 4 <= place < 12
+        continue
+      }
+
+      expect found == if from <= place < to { [(0, place)] } else { [] }
+    }
+  }
+}
+
 test "a gap in the first pass of the repeated hour isn't filled from the second" {
   file = fall_back_file(["01:00,1", "01:30,2", "01:00,3", "01:15,4", "01:15,5"])
   expect usage(file, fall_back_day()) == [(4, 1), (6, 2), (8, 3), (9, 4), (9, 5)]
