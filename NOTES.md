@@ -38,8 +38,9 @@
 - A reading or a baseline is whole watt-hours, from 0 to 10^12. Nothing is rounded, and a negative
   reading, as from exported power, is refused.
 - In an interval file, a time in the repeated hour that has no offset is the first pass, until the
-  file's rows have reached that pass of it. Then it's the second. If they've gone beyond both, the
-  file is refused. Each file starts afresh, so one that begins in the second pass needs offsets.
+  file's rows have reached that pass of it. Then it's the second. If the rows go back into that hour
+  or back from it, and such a time may be in the event, the file is refused. Each file starts afresh,
+  so one that begins in the second pass needs offsets.
 - In the log or an event, a time in the repeated hour needs an offset.
 - A time that the clocks skip is refused, except in an interval file's rows outside the event.
 - A date with no time is midnight at its start.

@@ -16,10 +16,9 @@ pub fn read(content: [u8], file: Int, event: Span, local_zone: Zone) -> List<Rea
     }
   }
 
-  var readings = List<Reading>(), furthest: Moment? = none
+  var readings = List<Reading>(), order = RowOrder {}
   uploaded_csv.each_row(content, ["start"], row => {
-    start = read_start(row, furthest, event, local_zone) else return
-    furthest = max(furthest else start, start)
+    start = read_start(row, edit order, event, local_zone) else return
     if not touches(event, start) { return }
 
     quarter_hour =
@@ -39,31 +38,58 @@ fn touches(event: Span, start: Moment) -> Bool {
   start + quarter_hours.length > event.starts_at() and start < event.ends_at()
 }
 
-// Returns none for a time that can't be placed, but is outside the event however it's read.
-fn read_start(row: csv.Reader, furthest: Moment?, event: Span, local_zone: Zone) -> Moment? {
-  match uploaded_csv.read_time(row, "start", local_zone) {
-    :unique(start) => start
+// Returns none for a time that the clocks skip, but that's outside the event however it's read.
+fn read_start(row: csv.Reader, edit order: RowOrder, event: Span, local_zone: Zone) -> Moment? {
+  placed = match uploaded_csv.read_time(row, "start", local_zone) {
+    :unique(start) => {
+      order.reach(start, is_guess: false)
+      start
+    }
     :ambiguous(first, second) => {
-      if pass_after(furthest, first, second) is some(start) { return start }
-      if not touches(event, first) and not touches(event, second) { return none }
-      fail bad_row(
-        row,
-        "start happens twice that day, so add its UTC offset or put the oldest row first",
-      )
+      if touches(event, first) or touches(event, second) { order.is_needed = true }
+      order.guess_pass(first, second)
     }
     :skipped(earlier, later) => {
       if not touches(event, earlier) and not touches(event, later) { return none }
       fail bad_row(row, "start is skipped when the clocks go forward")
     }
   }
+
+  if order.is_needed and order.is_broken {
+    fail bad_row(row, "an hour happens twice, so add its UTC offsets or put the oldest row first")
+  }
+
+  placed
 }
 
-// Many meters write no offsets, and just list the repeated hour twice. So such a time is its first
-// pass until the rows have reached that one. If they're beyond the second too, they aren't in
-// order, and nothing says which it is.
-fn pass_after(furthest: Moment?, first: Moment, second: Moment) -> Moment? {
-  reached = furthest else return first
-  if reached < first { first } else if reached <= second { second } else { none }
+// Many meters write no offsets, and just list the repeated hour twice. Only the order of the rows
+// then tells its two passes apart.
+type RowOrder {
+  furthest: Moment? = none,
+  is_furthest_a_guess: Bool = false,
+
+  // A row in the repeated hour has no offset, and may be in the event.
+  is_needed: Bool = false,
+
+  // The rows have gone back into that hour or back from it, which puts every guess in doubt, even
+  // an earlier one.
+  is_broken: Bool = false,
+}
+
+fn RowOrder.reach(edit self, start: Moment, is_guess: Bool) {
+  if @furthest is some(reached) and start < reached {
+    if is_guess or @is_furthest_a_guess { @is_broken = true }
+  } else {
+    @furthest = start
+    @is_furthest_a_guess = is_guess
+  }
+}
+
+// A time is its first pass until the rows have reached that one, and then it's the second.
+fn RowOrder.guess_pass(edit self, first: Moment, second: Moment) -> Moment {
+  start = if @furthest is some(reached) and reached >= first { second } else { first }
+  @reach(start, is_guess: true)
+  start
 }
 
 fn read_energy(row: csv.Reader) -> WattHours {

@@ -98,9 +98,14 @@ test "the repeated hour isn't guessed at after the rows have jumped back" {
   file = fall_back_file(["02:00,1", "00:45,2", "01:00,3"])
   expect usage(file, fall_back_day()) fails Unreadable { line: 4, .. }
 
-  // The rows have been in the second pass, so the last one can't be the first.
-  expect usage(fall_back_file(["01:45,1", "01:00,2", "00:45,3", "01:15,4"]), fall_back_day())
-    == [(7, 1), (8, 2), (3, 3), (9, 4)]
+  // The first three rows may be newest first, so 01:00 may be in either pass.
+  mixed = fall_back_file(["01:45,1", "01:00,2", "00:45,3", "01:15,4"])
+  expect usage(mixed, fall_back_day()) fails Unreadable { line: 4, .. }
+}
+
+test "rows may go back before the repeated hour is reached, and after it's left" {
+  file = fall_back_file(["00:45,1", "00:30,2", "01:45,3", "01:00,4", "02:00,5", "00:45,6"])
+  expect usage(file, fall_back_day()) == [(3, 1), (2, 2), (7, 3), (8, 4), (12, 5), (3, 6)]
 }
 
 test "a time that the clocks skip is refused, unless the event is at another hour" {
