@@ -3,6 +3,7 @@ import codec
 import csv
 import json
 import multipart
+import net
 import sha256
 import tasks
 import server/access_test { Customer }
@@ -528,6 +529,37 @@ test "a member has at most four uploads under way" {
     statuses = tasks.map_index(5, _ => upload(slow, path, [], july_log).status())
     expect statuses.sorted() == [422, 422, 422, 422, 429]
     expect claim_july(ann, path).status() == 201
+  })
+}
+
+// Sends a form that has only a log, and leaves the reply unread.
+fn upload_and_stall(client: TestClient, path: Str, log: Str) -> net.Conn {
+  form = multipart.encode([:file("log", "log.csv", "text/csv", log)]) catch e { panic("{e}") }
+  var head: Text = "POST {path} HTTP/1.1\r\nhost: 127.0.0.1\r\ncontent-length: {form.body.size}\r\n"
+  for (name, value) in client.with_header("content-type", form.content_type).headers {
+    head.add("{name}: {value}\r\n")
+  }
+
+  connection = net.connect("127.0.0.1", scenarios.port) catch e { panic("{e}") }
+  connection.add(concat([head, "\r\n", form.body])) catch e { panic("{e}") }
+  connection
+}
+
+test "an upload is under way until its rejection has been read" {
+  with_server(() => {
+    (grid, ann) = (log_in("grid"), sign_up("ann"))
+    path = claim_path(grid, register(grid, "ann"))
+
+    // Its rejection is far more than a connection holds.
+    log = "shed,restored\n" + "2026-07-13,2026-07-13\n".repeat(5000)
+    var stalled = List.filled_by(4, _ => upload_and_stall(ann, path, log))
+    wait(10s)
+    expect claim_july(ann, path).status() == 429
+
+    _ = stalled.pop()
+    wait(1s)
+    expect upload(ann, path, [july_file()], log).int_at("outside_event.size") == 5000
+    expect claim_july(ann, path).status() == 201 and stalled.size == 3
   })
 }
 
