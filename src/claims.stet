@@ -102,7 +102,8 @@ fn blank_form(terms: Terms) -> BlankForm {
   }
 }
 
-// Each upload is held in memory until it's decided.
+// Each upload is held in memory until it's decided, and then its reply is until it's been read. A
+// rejection can take over 10 MB, and the library doesn't limit how many of those wait.
 const uploads_per_member = slots.Limit { name: "uploads", max_per_key: 4 }
 
 fn submit(
@@ -113,12 +114,19 @@ fn submit(
   request: Request,
 ) {
   terms = terms_for(database.state(), caller, facility, event, Clock.now())
-  response = slots.try_run(uploads_per_member, caller.id, () => {
+  slots.try_run(uploads_per_member, caller.id, () => {
     uploads = claim_form.receive(request.header("content-type"), () => out.next_chunk(request))
-    decide(caller, facility, event, terms, uploads, request)
+    deliver(edit out, decide(caller, facility, event, terms, uploads, request))
   }) else fail error.new(429, "You have too many uploads under way.", code: "busy")
+}
 
-  out.send(response)
+// Sends a JSON response, and waits while the client reads a long one.
+fn deliver(edit out: http.Stream, response: Response) {
+  body = response.bytes() else panic("nothing in it is secret")
+  out.send_with(http.json(response.status, ""), writer => {
+    writer.set_length(body.size)
+    writer.add(body)
+  })
 }
 
 fn decide(
