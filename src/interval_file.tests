@@ -144,6 +144,15 @@ test "every row in the event gives one reading, with its own energy and line" (
   expect read(file, 7, event, helpers.new_york()) == expected
 }
 
+test "columns that aren't read may share a name" {
+  header = each(
+    concat(["start,wh,flag,flag"]),
+    concat(["start,wh, , "]),
+    concat(["start,wh,Z", [0xe4], "hler,Z", [0xf6], "hler"]),
+  )
+  expect usage(concat([header, "\n2026-07-14 15:00,400,A,B"]), afternoon()) == [(0, 400)]
+}
+
 test "a file may have 1,000 columns, and no more" {
   expect usage(wide_file(1000), afternoon()) == [(0, 5)]
   expect usage(wide_file(1001), afternoon()) fails Unreadable { line: 1, .. }
