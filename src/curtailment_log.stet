@@ -1,8 +1,7 @@
 // Reads a curtailment log, which has a row for each time that equipment was shed and restored.
-import csv
 import zone { Zone }
 import ./settlement { Period }
-import ./uploaded_csv { bad_row, Unreadable }
+import ./uploaded_csv { bad_row, Row, Unreadable }
 
 pub fn read(content: [u8], local_zone: Zone) -> List<Period> {
   claim if succeeds { result.size > 0 }
@@ -23,7 +22,7 @@ pub fn read(content: [u8], local_zone: Zone) -> List<Period> {
 }
 
 // A log's rows can be in any order, so only an offset can settle a time that happens twice.
-fn read_moment(row: csv.Reader, column: Str, local_zone: Zone) -> Moment {
+fn read_moment(row: Row, column: Str, local_zone: Zone) -> Moment {
   match uploaded_csv.read_time(row, column, local_zone) {
     :unique(moment) => moment
     :ambiguous(_, _) => fail bad_row(row, "{column} happens twice that day, so add its UTC offset")

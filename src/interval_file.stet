@@ -1,9 +1,8 @@
 // Reads a meter's interval file, which has a row for each quarter-hour.
-import csv
 import zone { Zone }
 import ./quarter_hours { Span }
 import ./settlement { Reading, WattHours }
-import ./uploaded_csv { bad_row }
+import ./uploaded_csv { bad_row, Row }
 
 type KilowattHours = Decimal(3)
 
@@ -17,7 +16,7 @@ pub fn read(content: [u8], file: Int, event: Span, local_zone: Zone) -> List<Rea
   }
 
   var readings = List<Reading>(), order = RowOrder {}
-  uploaded_csv.each_row(content, ["start"], row => {
+  uploaded_csv.each_row(content, ["start"], optional: ["wh", "kwh"], row => {
     start = read_start(row, edit order, event, local_zone) else return
     if not touches(event, start) { return }
 
@@ -39,7 +38,7 @@ fn touches(event: Span, start: Moment) -> Bool {
 }
 
 // Returns none for a time that the clocks skip, but that's outside the event however it's read.
-fn read_start(row: csv.Reader, edit order: RowOrder, event: Span, local_zone: Zone) -> Moment? {
+fn read_start(row: Row, edit order: RowOrder, event: Span, local_zone: Zone) -> Moment? {
   placed = match uploaded_csv.read_time(row, "start", local_zone) {
     :unique(start) => {
       order.reach(start, is_guess: false)
@@ -92,11 +91,11 @@ fn RowOrder.guess_pass(edit self, first: Moment, second: Moment) -> Moment {
   start
 }
 
-fn read_energy(row: csv.Reader) -> WattHours {
+fn read_energy(row: Row) -> WattHours {
   match (row.get("wh"), row.get("kwh")) {
-    (some(wh), none) => watt_hours(wh.trim().to_int())
+    (some(wh), none) => watt_hours(wh.to_int())
       else fail bad_row(row, "wh must be a whole number from 0 to 1000000000000")
-    (none, some(kwh)) => watt_hours(KilowattHours.read(kwh.trim())?.units)
+    (none, some(kwh)) => watt_hours(KilowattHours.read(kwh)?.units)
       else fail bad_row(row, "kwh must be from 0 to 1000000000, with at most three decimal places")
     _ => fail bad_row(row, "the file must have a column called wh or kwh, and not both")
   }

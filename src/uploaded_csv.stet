@@ -7,35 +7,64 @@ pub data Unreadable { line: Int, reason: Text }
 
 const max_columns = 1_000
 
-// Calls `read_row` for each row under the header. A column's name may be in any case, and columns
-// that nobody asks for may hold anything, even text that isn't UTF-8.
-pub fn each_row(content: [u8], columns: [Str], read_row: fn(csv.Reader) fails Unreadable) {
+// A row under the header. It has a cell for each of the header's names.
+pub type Row { pub readonly line: Int, names: [Text], cells: [Text] }
+
+// Calls `read_row` for each row that isn't blank. A column's name may be in any case. Columns that
+// nobody asks for may share a name, and may hold text that isn't UTF-8.
+pub fn each_row(
+  content: [u8],
+  required: [Str],
+  optional: [Str] = [],
+  read_row: fn(Row) fails Unreadable,
+) {
   text = content.utf8_lossy()
   {
-    var rows = csv.named_reader(text, ',', max_columns)
-    rows.rename_columns(name => name.trim().lower_ascii())
-    if columns.first_where(column => not rows.names.has(column)) is some(absent) {
-      fail Unreadable { line: 1, reason: "there's no column called {absent}" }
-    }
+    var rows = csv.reader(text, ',')
+    rows.max_cells = max_columns
+    _ = rows.next()
+    names = rows.row.map(name => name.trim().lower_ascii())
+    check_header(names, required, optional)
 
     while rows.next() {
       // A spreadsheet saves a blank row as ",,".
-      if not rows.row.all(cell => cell.is_blank()) { read_row(rows) }
+      if rows.row.all(cell => cell.is_blank()) { continue }
+
+      row = Row { line: rows.line, names, cells: rows.row }
+      if row.cells.size != names.size {
+        fail bad_row(row, "a row has a different number of cells than the header")
+      }
+
+      read_row(row)
     }
   } catch csv.ParseError(e) {
     fail Unreadable { line: e.line, reason: "{e.kind.message()}" }
   }
 }
 
-// Returns the failure for the row that was just read.
-pub fn bad_row(row: csv.Reader, reason: Str) -> Unreadable { Unreadable { line: row.line, reason } }
+fn check_header(names: [Text], required: [Str], optional: [Str]) {
+  for column in required + optional {
+    count = names.count(name => name == column)
+    if count > 1 {
+      fail Unreadable { line: 1, reason: "two columns are called {column}" }
+    }
 
-// `column` has to be one that was passed to `each_row`.
-pub fn cell(row: csv.Reader, column: Str) -> Str {
-  (row.get(column) else panic("the header was checked")).trim()
+    if count == 0 and required.has(column) {
+      fail Unreadable { line: 1, reason: "there's no column called {column}" }
+    }
+  }
 }
 
-pub fn read_time(row: csv.Reader, column: Str, local_zone: Zone) -> LocalResult {
-  local_time.read(cell(row, column), local_zone)
+pub fn bad_row(row: Row, reason: Str) -> Unreadable { Unreadable { line: row.line, reason } }
+
+// Returns a cell without the spaces around it. `column` has to be one that was passed to
+// `each_row`.
+pub fn Row.get(self, column: Str) -> Str? {
+  @cells[try @names.find_where(name => name == column)].trim()
+}
+
+// `column` has to be a required one.
+pub fn read_time(row: Row, column: Str, local_zone: Zone) -> LocalResult {
+  local_time.read(row.get(column) else panic("the header was checked"), local_zone)
     else fail bad_row(row, "{column} must be a time such as 2027-07-14 15:00")
 }

@@ -60,3 +60,8 @@ test "a row has as many cells as the header" {
   log = "shed,restored,note\n2026-11-01,2026-11-01{each("", ",a,b", ",a,")}"
   expect curtailment_log.read(log, helpers.new_york()) fails Unreadable { line: 2, .. }
 }
+
+test "a blank row is skipped, however many cells it has" {
+  log = "shed,restored\n{each("", " ", ",", ", ,,")}\n2026-11-01,2026-11-01"
+  expect curtailment_log.read(log, helpers.new_york()).map(period => period.line) == [3]
+}
