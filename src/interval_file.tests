@@ -172,6 +172,7 @@ test "a file that can't be read says where" {
   (file, line) = each(
     ("", 1),
     ("time,wh\n2026-07-14 15:00,1", 1),
+    ("\n\ntime,wh\n2026-07-14 15:00,1", 3),
     ("start,wh,WH\n2026-07-14 15:00,1,2", 1),
     ("start,wh,kwh\n2026-07-14 15:00,1,2", 2),
     ("start,kw\n2026-07-14 15:00,1", 2),
