@@ -65,3 +65,20 @@ test "a blank row is skipped, however many cells it has" {
   log = "shed,restored\n{each("", " ", ",", ", ,,")}\n2026-11-01,2026-11-01"
   expect curtailment_log.read(log, helpers.new_york()).map(period => period.line) == [3]
 }
+
+fn first_bad_line(file: Str) -> Int? {
+  each_row(file, ["a"], optional: ["b"], row => {
+    if row.get("a") == "x" { fail bad_row(row, "it's bad") }
+  }) catch e {
+    return e.line
+  }
+
+  none
+}
+
+// The files are every sequence of three of these lines, so each kind of fault comes in each place.
+test "blank lines at the top move a fault's line down by as many" {
+  lines = ["a", "b", "a,a", "a,b,b", "x", "\"", "a\"", "a\rb"]
+  file = "{each(lines)}\n{each(lines)}\n{each(lines)}"
+  expect first_bad_line("\n\r\n{file}") == first_bad_line(file).map(line => line + 2)
+}
