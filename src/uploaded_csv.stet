@@ -24,7 +24,7 @@ pub fn each_row(
     rows.max_cells = max_columns
     _ = rows.next()
     names = rows.row.map(name => name.trim().lower_ascii())
-    check_header(names, required, optional)
+    check_header(rows.line, names, required, optional)
 
     while rows.next() {
       // A spreadsheet saves a blank row as ",,".
@@ -42,15 +42,15 @@ pub fn each_row(
   }
 }
 
-fn check_header(names: [Text], required: [Str], optional: [Str]) {
+fn check_header(line: Int, names: [Text], required: [Str], optional: [Str]) {
   for column in required + optional {
     count = names.count(name => name == column)
     if count > 1 {
-      fail Unreadable { line: 1, reason: "two columns are called {column}" }
+      fail Unreadable { line, reason: "two columns are called {column}" }
     }
 
     if count == 0 and required.has(column) {
-      fail Unreadable { line: 1, reason: "there's no column called {column}" }
+      fail Unreadable { line, reason: "there's no column called {column}" }
     }
   }
 }
