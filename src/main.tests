@@ -82,6 +82,20 @@ test "an event has to start and end on quarter-hours that aren't in doubt" {
   })
 }
 
+test "an event isn't called in a year whose times can't be written" {
+  with_server(() => {
+    grid = log_in("grid")
+    for (from, to) in [
+      ("0000-01-01T00:00+14:00", "0000-01-01T01:00+14:00"),
+      ("1826-07-14T15:00-04:00", "1826-07-14T16:00-04:00"),
+      ("9999-12-31T23:00", "9999-12-31T24:00"),
+    ] {
+      reply = call_event(grid, from, to)
+      expect reply.status() == 400 and reply.text_at("field") == "start"
+    }
+  })
+}
+
 test "only the operator calls an event" {
   with_server(() => {
     expect call_event(sign_up("ann"), "2026-07-14T15:00", "2026-07-14T16:00").status() == 403
