@@ -12,14 +12,15 @@ spec fn clock_position(quarter_hour: QuarterHour, local_zone: Zone) -> Int {
   (quarter_hour * 900 + offset.seconds).floor_mod(24 * 3600) / 900
 }
 
+// The years 3 to 9983, since a clock stops at the ends of the four-digit years.
+pub spec fn has_clock_time(quarter_hour: Int) -> Bool { -69_000_000 <= quarter_hour <= 281_000_000 }
+
 // Returns the baseline of each of the event's quarter-hours. An hour that the clocks repeat uses
 // its amounts twice, and one that they skip doesn't use them.
 pub fn during(event: Span, baseline: Baseline, local_zone: Zone) -> List<WattHours> {
   claim result.size == event.size()
-
-  // The range is the years 3 to 9983, since a clock stops at the ends of the four-digit years.
   claim every i in 0..event.size() {
-    if -69_000_000 <= event.first + i <= 281_000_000 {
+    if has_clock_time(event.first + i) {
       result[i] == baseline[clock_position(event.first + i, local_zone)]
     }
   }

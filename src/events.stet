@@ -5,6 +5,7 @@ import zone { Zone }
 import server/http { Created, Reply, Request, Response, SignedIn }
 import server/verbs { Verbs }
 import ./access { Operator }
+import ./baseline
 import ./local_time { ZoneName }
 import ./paging { Page, Wanted }
 import ./quarter_hours { QuarterHour, Span }
@@ -62,6 +63,11 @@ fn create(operator: Operator, request: Request, new: NewEvent) -> Response {
 }
 
 fn NewEvent.span(self) -> Span {
+  // So the claim about which baseline a quarter-hour gets leaves none of an event's out.
+  claim if succeeds {
+    every quarter_hour in result.first..result.end { baseline.has_clock_time(quarter_hour) }
+  }
+
   event_zone = local_time.zone_named(@time_zone)
   first = read_boundary("start", @start, event_zone)
   end = read_boundary("end", @end, event_zone)
