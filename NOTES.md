@@ -28,7 +28,7 @@
 
 ## Other rules
 - An event starts and ends on quarter-hours, has at most 3,000 of them, and can't be edited. It may
-  be entered after it happened, and may overlap another.
+  be entered after it happened, and may overlap another. It starts in the years 1980 to 8999, in UTC.
 - A claim waits until its event is over. It's refused whole if any of the event's quarter-hours is
   already in one of the facility's claims.
 - The service works out the reduction. The form has no figure of the manager's own, and a text field

@@ -62,6 +62,11 @@ fn create(operator: Operator, request: Request, new: NewEvent) -> Response {
   })
 }
 
+// The starts of 1980 and 9000 in UTC, from the days since 1970. Some older clocks weren't a whole
+// number of quarter-hours from UTC, and no time can be written after the year 9999.
+const earliest = 3_652 * 96
+const latest = 2_567_655 * 96
+
 fn NewEvent.span(self) -> Span {
   // So the claim about which baseline a quarter-hour gets leaves none of an event's out.
   claim if succeeds {
@@ -71,6 +76,7 @@ fn NewEvent.span(self) -> Span {
   event_zone = local_time.zone_named(@time_zone)
   first = read_boundary("start", @start, event_zone)
   end = read_boundary("end", @end, event_zone)
+  if not (earliest <= first < latest) { fail invalid("start", "must be in the years 1980 to 8999") }
   if end <= first { fail invalid("end", "must be after the start") }
   if end - first > quarter_hours.max_per_event {
     fail invalid("end", "must be within {quarter_hours.max_per_event} quarter-hours of the start")

@@ -12,6 +12,7 @@ test "an event's times read back as they're shown, on any facility's clock" {
       continue
     }
 
+    expect 1980 <= year <= 8999
     for local_zone in zones {
       for moment in [span.starts_at(), span.ends_at()] {
         expect local_time.read(local_time.write(moment, local_zone), local_zone) == :unique(moment)
