@@ -11,7 +11,8 @@ doubled, or accepts the claim and keeps its files and settlement sheet for the a
     OPERATOR_NAME=grid OPERATOR_PASSWORD='a long password' tmp/main
 
 Those settings create the grid operator's account. It listens on `HOST` (127.0.0.1) and `PORT`
-(8080), and saves everything in the folder `DATA` (data/). In another terminal:
+(8080), and saves everything in the folder `DATA` (data/). The largest upload takes about 200 MB of
+memory, and if too many come at once, some get 500 and have to be sent again. In another terminal:
 
 ```sh
 api=http://127.0.0.1:8080
@@ -88,8 +89,8 @@ parsed into (src/assessment.stet, src/settlement.stet):
 - Each quarter-hour earns its baseline less its reading, or zero if that's negative. The reduction is
   their sum, and never exceeds the baseline's total.
 - That baseline is the amount for the time on the facility's clock, given the zone's UTC offset, in
-  the years 3 to 9983. The blank form shows the same amounts.
-- That rejection is what the 422 holds, and that settlement is what's handed on to be saved.
+  the years 3 to 9983. No event can be called outside those. The blank form shows the same amounts.
+- That rejection is handed on to be sent as the 422, and that settlement is handed on to be saved.
 
 **The saved data's rules are proved** for every route, taking the store on trust. They're checked on
 every save too (src/state.stet):
@@ -98,17 +99,23 @@ every save too (src/state.stet):
 - Each of its readings points to one of its own interval files.
 
 **Access is proved,** taking sign-in and the store on trust (src/access.stet, src/claims.stet):
-- A facility's details and claims are opened only for its manager, an auditor or the operator, and
-  none of them is refused access. Otherwise only the store's rules and its index look inside.
+- A facility's name, time zone and baseline, and the contents of its claims, are opened only for its
+  manager, an auditor or the operator, and none of them is refused access. Otherwise only the store's
+  rules and its index look inside. Hiding who manages it, and what it has claimed for, is only tested.
 - The lookups behind the form, an upload, and a claim's summary, sheet and files give anyone else
   the same 404, whether or not the facility or the claim exists.
 - The check that lets a claim in passes just for the manager, once the event is over, if no earlier
-  claim is found for that time. Finding one is only tested.
+  claim is found for that time. Finding one is only tested, and so is making that check before an
+  upload and again as it's saved.
+
+**An upload's reply is proved** to be sent from inside a slot (src/main.stet). That a member has only
+four slots, and so can't fill the memory with unread rejections, is only tested.
 
 **Checked on every save, but not proved:** no facility is credited twice for a quarter-hour, only its
 manager adds a claim, and only the operator changes events and facilities.
 
 **Only tested:**
+- Who has which role.
 - Taking the files out of the form, and parsing them so that no row or period is dropped or misread.
 - Reading and writing local times, including days of 92 and 100 quarter-hours and the repeated hour.
 - The files and lines that a rejection gives for a doubled quarter-hour, and writing the summaries

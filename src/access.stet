@@ -1,8 +1,9 @@
 // Who may do what. Handlers look inside rows only through these functions, and don't test the
 // caller themselves.
 //
-// The operator calls events and registers facilities. Auditors see everything and change nothing.
-// Any other member sees the events, and the facilities that they manage.
+// The operator calls events and registers facilities. Auditors see everything. Any other member
+// sees the events, and the facilities that they manage. Only its manager claims for a facility,
+// whatever their role.
 
 import error
 import server/http { SignedIn }

@@ -78,7 +78,7 @@ fn Period.is_within(self, event: Span) -> Bool {
 
 pub data Interval { reading: Reading, baseline_wh: WattHours, reduction_wh: WattHours }
 
-// Only `settle` can make one, so no other code can accept a claim or change what it has earned.
+// Only `settle` can make one, and no code can change it afterward.
 pub type Settlement { pub readonly intervals: List<Interval>, pub readonly reduction_wh: Int }
 pub Settlement is store.Row
 

@@ -27,7 +27,7 @@ pub ManagerIndexes is store.Indexes<Text, Text> {
 
 pub data KeptFile { kind: Kind, name: FileName, stored: attachments.File }
 
-// An accepted claim. It has all that its sheet shows, so a later change to the facility can't
+// An accepted claim. Its sheet is written from this alone, so a later change to the facility can't
 // alter that. `submitted_by` is the manager's name.
 pub data Claim {
   accepted_at: Moment,
