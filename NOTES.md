@@ -10,6 +10,17 @@
 - **Which facilities may claim for an event?** Any that the operator has registered. There's no
   enrollment by event, and no deadline.
 - **Can an accepted claim be corrected?** Not here. The auditors' record is final.
+- **Should every time in the repeated hour need an offset?** A file without offsets that lists that
+  hour just once is taken to have its first pass. If the meter really kept the second, an event that
+  ends within the first is paid from the wrong readings, and nothing in the file shows it. Requiring
+  offsets would stop that, but would refuse the files of meters that can't write them.
+- **May the operator or an auditor manage a facility?** They may. So the operator can set their own
+  baseline and claim against it, and an auditor can claim for a facility that they audit.
+- **Should the sheet be kept as a file?** Its figures are saved, and it's written from them at each
+  download. If a new build has other time zone rules for that day, it shows the same moments by the
+  new clock. A kept file would stay the same byte for byte.
+- **How does someone recover from a stolen password?** No route changes a password or removes an
+  operator. The operator can move a facility to a new account, or dismiss an auditor.
 
 ## Rules that must always hold
 1. A claim is accepted only if, across all its files, each quarter-hour of the event has exactly one
@@ -35,6 +46,8 @@
   or an unknown file in it is refused.
 - A row outside the event needs only a readable time, and may be doubled. One that's even partly
   inside has to start on a quarter-hour.
+- A whole file has to be well-formed CSV. A row that isn't blank has as many cells as the header, and
+  a cell with a quote in it has to be quoted. Only a column that isn't read may repeat a name.
 - A reading or a baseline is whole watt-hours, from 0 to 10^12. Nothing is rounded, and a negative
   reading, as from exported power, is refused.
 - In an interval file, a time in the repeated hour that has no offset is the first pass, until the
@@ -43,7 +56,7 @@
   so one that begins in the second pass needs offsets.
 - In the log or an event, a time in the repeated hour needs an offset.
 - A time that the clocks skip is refused, except in an interval file's rows outside the event.
-- A date with no time is midnight at its start.
+- A date with no time is midnight at its start. Times are read to the microsecond.
 - Both passes of a repeated hour use the same baseline amounts.
 - The log needs at least one period. A period may touch the event's edges, overlap another or have
   no length, and the log doesn't affect the reduction.
