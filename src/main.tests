@@ -10,7 +10,7 @@ import server/access_test { Customer }
 import server/request_search
 import server/scenarios {
   Reply, TestClient, anonymous, as_user, count_files_containing, count_writes_containing, kill,
-  start, wait,
+  set_disk_fault, start, wait,
 }
 import server/two_worlds
 import ./helpers
@@ -606,6 +606,23 @@ test "an upload may be slow, but not silent for a minute" {
   })
 }
 
+test "a claim that's sent again while it's still being saved is kept once" {
+  with_server(() => {
+    (grid, ann) = (log_in("grid"), sign_up("ann"))
+    mill = register(grid, "ann")
+    path = claim_path(grid, mill)
+    set_disk_fault(:slow(2s))
+    expect claim_july(ann.with_timeout(3s), path).end is :gave_up
+    expect ann.get(path).status() == 404
+    expect claim_july(ann, path).text_at("error") == "already_claimed"
+
+    set_disk_fault(:ok)
+    wait(1m)
+    expect ann.get("{mill}/claims").int_at("items.size") == 1
+    expect ann.get("{path}/files/2").body == july_log and count_files_containing("Chiller") == 1
+  })
+}
+
 // This runs many times, with a crash, a power loss, a full disk or a failed sync at each write.
 test "whatever fails, a claim is kept whole or not at all, and an accepted one is kept" {
   set_time_limit(5m)
@@ -613,6 +630,9 @@ test "whatever fails, a claim is kept whole or not at all, and an accepted one i
     (grid, ann) = (log_in("grid"), sign_up("ann"))
     path = claim_path(grid, register(grid, "ann"))
     reply = simulate(() => claim_july(ann, path))
+
+    // A client that got no reply may have left a save under way.
+    if reply.end is not :status(_) { wait(1m) }
 
     was_kept = ann.get(path).status() == 200
     if reply.end is :status(201) { expect was_kept }
