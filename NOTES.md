@@ -63,8 +63,8 @@
 - A facility has one manager. A new one sees its earlier claims, and the old one no longer does.
 - Anyone may sign up, but sees only the events until the operator gives them a facility or makes
   them an auditor. Accounts can't be deleted.
-- A member may have four uploads under way, each for up to 30 minutes. One that's silent for a
-  minute gets 408. An upload is under way until its reply has been read.
+- A member may have four uploads under way, each until its reply has been read. One that's silent for
+  a minute gets 408, and one that's still arriving after 30 minutes gets 504.
 - A file's name may have 255 bytes, a file 1,000 columns, and a facility may keep 16 GiB in 100,000
   files.
 - Time zone rules are built into the program, so a change in the law needs a new build.

@@ -546,16 +546,23 @@ test "a member has at most four uploads under way" {
   })
 }
 
-// Sends a form that has only a log, and leaves the reply unread.
-fn upload_and_stall(client: TestClient, path: Str, log: Str) -> net.Conn {
-  form = multipart.encode([:file("log", "log.csv", "text/csv", log)]) catch e { panic("{e}") }
+// Sends the headers for a form, and leaves its body and its reply to the caller.
+fn begin_upload(client: TestClient, path: Str, form: multipart.EncodedForm) -> net.Conn {
   var head: Text = "POST {path} HTTP/1.1\r\nhost: 127.0.0.1\r\ncontent-length: {form.body.size}\r\n"
   for (name, value) in client.with_header("content-type", form.content_type).headers {
     head.add("{name}: {value}\r\n")
   }
 
-  connection = net.connect("127.0.0.1", scenarios.port) catch e { panic("{e}") }
-  connection.add(concat([head, "\r\n", form.body])) catch e { panic("{e}") }
+  connection = net.connect("127.0.0.1", scenarios.port)
+  connection.add("{head}\r\n")
+  connection
+}
+
+// Sends a form that has only a log, and leaves the reply unread.
+fn upload_and_stall(client: TestClient, path: Str, log: Str) -> net.Conn {
+  form = multipart.encode([:file("log", "log.csv", "text/csv", log)])
+  connection = begin_upload(client, path, form)
+  connection.add(form.body)
   connection
 }
 
@@ -566,7 +573,7 @@ test "an upload is under way until its rejection has been read" {
 
     // Its rejection is far more than a connection holds.
     log = "shed,restored\n" + "2026-07-13,2026-07-13\n".repeat(5000)
-    var stalled = List.filled_by(4, _ => upload_and_stall(ann, path, log))
+    var stalled = List.filled_by(4, _ => upload_and_stall(ann, path, log) catch e { panic("{e}") })
     wait(10s)
     expect claim_july(ann, path).status() == 429
 
@@ -603,6 +610,34 @@ test "an upload may be slow, but not silent for a minute" {
     expect claim_july(patient.with_slow_body(29m), path).status() == 408
     expect ann.get(path).status() == 404
     expect claim_july(patient.with_slow_body(15m), path).status() == 201
+  })
+}
+
+// Sends a good claim, a byte every half-minute at first, and returns the start of the reply.
+fn trickle_july(client: TestClient, path: Str, minutes: Size) -> Text {
+  form = multipart.encode([
+    :file("intervals", "meter.csv", "text/csv", july_file()),
+    :file("log", "log.csv", "text/csv", july_log),
+  ])
+  connection = begin_upload(client, path, form)
+  for at in 0..minutes * 2 {
+    connection.add(form.body[at..at + 1])
+    wait(30s)
+  }
+
+  wait(1s)
+  connection.add(form.body[minutes * 2..]) catch _ {}  // The server may have hung up.
+  (connection.next() else panic("there was no reply")).utf8_lossy()
+}
+
+test "an upload that keeps trickling has 30 minutes" {
+  with_server(() => {
+    (grid, ann) = (log_in("grid"), sign_up("ann"))
+    path = claim_path(grid, register(grid, "ann"))
+    for (minutes, status, lookup) in [(30, 504, 404), (29, 201, 200)] {
+      reply = trickle_july(ann, path, minutes) catch e { panic("{e}") }
+      expect reply.starts_with("HTTP/1.1 {status} ") and ann.get(path).status() == lookup
+    }
   })
 }
 
