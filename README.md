@@ -108,8 +108,8 @@ every save too (src/state.stet):
   claim is found for that time. Finding one is only tested, and so is making that check before an
   upload and again as it's saved.
 
-**An upload's reply is proved** to be sent from inside a slot (src/main.stet). That a member has only
-four slots, and so can't fill the memory with unread rejections, is only tested.
+**A verdict is proved to be sent only while its upload counts as under way** (src/main.stet). That a
+member may have just four, and so can't fill the memory with unread rejections, is only tested.
 
 **Checked on every save, but not proved:** no facility is credited twice for a quarter-hour, only its
 manager adds a claim, and only the operator changes events and facilities.

@@ -25,10 +25,18 @@ import ./state { database }
 claim never uses private_rows.read_as except [access.viewer_for, state.State.rules]
 claim never uses private_rows.Private.read_for_index except [state.ClaimIndexes.add_keys]
 
-// An upload's reply waits for its client in one of the member's slots. `send` and `respond` would
-// leave it in memory afterward, and on a route that writes, nothing limits how many can wait there.
+// An upload's verdict waits for its client in one of the member's slots. On a route that writes,
+// nothing else limits how many replies can wait in memory.
 claim never uses http.Stream.send except [attachments.send, http.Stream.send_with]
 claim never uses http.Stream.respond except [attachments.send]
+
+claim never uses http.Stream.write except [
+  attachments.send,
+  http.Stream.send_with,
+  http.BodyWriter.add,
+]
+
+claim never uses http.Stream.write_shared except [attachments.send, http.Stream.send_with]
 claim before http.Stream.send_with() inside slots.try_run, attachments.send { true }
 
 fn add_routes(edit router: http.Router<Text>) {
