@@ -78,6 +78,17 @@ An accepted claim gets 201. A rejected one gets 422, with these lists:
 A 409 is `event_not_over`, `already_claimed`, or `facility_changed` if the operator edited the
 facility during the upload. If an upload gets no reply, it's safe to send it again.
 
+## Limits
+
+- A repeated hour that's listed once without offsets is taken as its first pass. If the meter really
+  kept the second, an event that ends within the first is paid from the wrong readings.
+- The operator or an auditor may manage a facility. So the operator can set their own baseline and
+  claim against it, and an auditor can claim for a facility that they audit.
+- A sheet is written from its saved figures at each download, so new time zone rules can relabel its
+  times. They're still the same moments.
+- Passwords can't be changed, and an operator can't be removed. If one is stolen, the operator can
+  move a facility to a new account, or dismiss an auditor.
+
 ## What's proved, and what isn't
 
 **The verdict is proved** for any uploaded files, starting from the readings and periods that each is
