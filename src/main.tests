@@ -484,6 +484,47 @@ test "an auditor sees every record until they're dismissed, and changes nothing"
   })
 }
 
+// ## Data from before channels
+
+// The data folder of a build that had no channels. It has Ann's facility, whose baseline is always
+// 5,000 Wh, and its claim for 13 July.
+const old_store = embed "../test/before_channels/"
+const old_mill = "/facilities/06647b87d15d403550c9ab237159b0a5"
+const old_claim = "{old_mill}/claims/06647b87d37850db5301ac734ed08135"
+
+// A scene can't check the real password hashes in that folder, so this adds another operator.
+fn with_old_data(scenario: fn(TestClient)) {
+  scenarios.run(main, autostart: false, () => {
+    for (name, content) in old_store { scenarios.write_file("data/{name}", content) }
+    start(["OPERATOR_NAME=relief", "OPERATOR_PASSWORD=relief password"])
+    scenario(log_in("relief"))
+  })
+}
+
+// Whether the claim's sheet is these lines, byte for byte.
+fn has_sheet(client: TestClient, path: Str, lines: Str) -> Bool {
+  client.get("{path}/settlement.csv").bytes() == "\u{feff}{lines.replace("\n", "\r\n")}\r\n".bytes
+}
+
+test "a claim that was saved before channels keeps its sheet, its files and its credit" {
+  with_old_data(grid => {
+    expect grid.get(old_mill).body == details("ann", 5000)
+    expect grid.get(old_claim).int_at("reduction_wh") == 8000
+    expect grid.get("{old_claim}/files/2").body == "start,kwh\n2026-07-13 15:30,0.8\n"
+    expect has_sheet(grid, old_claim, """
+      start,baseline_wh,used_wh,reduction_wh,file,file_name,line
+      2026-07-13T15:00:00-04:00,5000,1200,3800,1,a.csv,2
+      2026-07-13T15:15:00-04:00,5000,5300,0,1,a.csv,3
+      2026-07-13T15:30:00-04:00,5000,800,4200,2,b.csv,2
+      """)
+
+    bo = sign_up("bo")
+    expect grid.put(old_mill, details("bo")).status() == 204
+    overlapping = claim_path(grid, old_mill, "2026-07-13T15:30", "2026-07-13T16:00")
+    expect bo.get("{overlapping}/form").text_at("error") == "already_claimed"
+  })
+}
+
 // ## Races and failures
 
 test "of claims for the same time that arrive together, only one is accepted" {

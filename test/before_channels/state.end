@@ -1,0 +1,2 @@
+
+149920358 7753 11 2 4221
