@@ -10,6 +10,7 @@ import server/verbs { Verbs }
 import ./access
 import ./assessment
 import ./baseline
+import ./channels { Channels }
 import ./claim_form { Upload }
 import ./local_time
 import ./quarter_hours { Span }
@@ -75,7 +76,7 @@ fn terms_for(
 }
 
 data NeededInterval { start: Text, baseline_wh: Int }
-data BlankForm is Json { time_zone: Text, intervals: List<NeededInterval> }
+data BlankForm is Json { time_zone: Text, channels: Channels, intervals: List<NeededInterval> }
 
 // Shows what the files have to cover. It saves nothing, so a claim can be sent without it.
 fn open_form(caller: SignedIn<Text>, facility: Str, event: Str) -> BlankForm {
@@ -84,6 +85,7 @@ fn open_form(caller: SignedIn<Text>, facility: Str, event: Str) -> BlankForm {
 
 fn blank_form(terms: Terms) -> BlankForm {
   spec facility_zone = local_time.zone_named(terms.facility.time_zone)
+  claim result.channels == terms.facility.channels
   claim result.intervals.size == terms.event.size()
   claim every i, needed in result.intervals {
     needed.start == quarter_hours.label(terms.event.first + i, facility_zone)
@@ -95,6 +97,7 @@ fn blank_form(terms: Terms) -> BlankForm {
   baselines = baseline.during(terms.event, terms.facility.baseline_wh, local_zone)
   BlankForm {
     time_zone: terms.facility.time_zone,
+    channels: terms.facility.channels,
     intervals: List.filled_by(baselines.size, i => NeededInterval {
       start: quarter_hours.label(terms.event.first + i, local_zone),
       baseline_wh: baselines[i],

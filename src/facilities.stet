@@ -7,6 +7,7 @@ import server/saved_state { Tx }
 import server/verbs { Verbs }
 import ./access { Operator }
 import ./baseline { Baseline }
+import ./channels { Channels }
 import ./local_time { ZoneName }
 import ./paging { Page, Wanted }
 import ./state { database, Facility, Name, State }
@@ -18,31 +19,41 @@ pub fn add_routes(edit router: http.Router<Text>) {
   router.read("GET /facilities/:facility", show)
 }
 
-// `manager` is a member's name.
-data Details is Json { name: Name, time_zone: ZoneName, manager: Text, baseline_wh: Baseline }
+// `manager` is a member's name. An update that leaves out `channels` keeps them.
+data Details {
+  name: Name,
+  time_zone: ZoneName,
+  manager: Text,
+  baseline_wh: Baseline,
+  channels: Channels?,
+}
+
+// A null could mean either keeping the channels or removing them, so it's refused.
+Details is Json { null_is_none = false }
 
 data CreatedFacility is Json { id: Text }
 
 fn create(operator: Operator, request: Request, details: Details) -> Response {
   database.write(request, operator, (state, tx) => {
     id = tx.new_id()
-    save(edit state, tx, id, details)
+    save(edit state, tx, id, details, old_channels: [])
     Created(CreatedFacility { id }).respond()
   })
 }
 
 fn update(operator: Operator, request: Request, facility: Str, details: Details) -> Response {
   database.write(request, operator, (state, tx) => {
-    if not state.facilities.has(facility) { fail error.not_found() }
-    save(edit state, tx, facility, details)
+    viewer = access.viewer_for(state, http.caller_of_staff(operator), facility)
+    save(edit state, tx, facility, details, access.facility(state, viewer).channels)
     http.empty(204)
   })
 }
 
-fn save(edit state: State, tx: Tx, id: Str, details: Details) {
+fn save(edit state: State, tx: Tx, id: Str, details: Details, old_channels: Channels) {
   manager = error.check_field("manager", tx.members.by_name(details.manager), "isn't a member")
   Details { name, time_zone, baseline_wh, .. } = details
-  state.facilities.put(id, Private(id, Facility { name, time_zone, baseline_wh }))
+  channels = details.channels else old_channels
+  state.facilities.put(id, Private(id, Facility { name, time_zone, baseline_wh, channels }))
   state.managers.put(id, manager.id)
 }
 
@@ -69,8 +80,8 @@ fn listed(state: State, caller: SignedIn<Text>, id: Str) -> Listed {
 fn show(caller: SignedIn<Text>, facility: Str) -> Details {
   state = database.state()
   viewer = access.viewer_for(state, caller, facility)
-  Facility { name, time_zone, baseline_wh } = access.facility(state, viewer)
+  Facility { name, time_zone, baseline_wh, channels } = access.facility(state, viewer)
   manager_id = state.managers.get(facility) else panic("every facility has a manager")
   manager = database.members().get(manager_id) else panic("members are never removed")
-  Details { name, time_zone, manager: manager.name, baseline_wh }
+  Details { name, time_zone, manager: manager.name, baseline_wh, channels }
 }

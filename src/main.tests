@@ -134,6 +134,11 @@ fn details_with(manager: Str, baseline_wh: List<Int>, time_zone: Str) -> Text {
   facility.put("manager", manager).put("baseline_wh", baseline_wh).finish()
 }
 
+// Adds a field to a facility's details. `channels` is JSON.
+fn with_channels(facility: Str, channels: Str) -> Text {
+  "{facility.trim_suffix("}")},\"channels\":{channels}}"
+}
+
 // Registers a facility whose baseline is always 1,000 Wh, and returns its path.
 fn register(grid: TestClient, manager: Str) -> Text {
   "/facilities/{grid.post("/facilities", details(manager)).text_at("id")}"
@@ -143,14 +148,15 @@ test "a facility is seen by its manager and the operator, and changed only by th
   with_server(() => {
     (grid, ann, bo) = (log_in("grid"), sign_up("ann"), sign_up("bo"))
     mill = register(grid, "ann")
-    expect ann.get(mill).body == details("ann") and grid.get(mill).body == details("ann")
+    shown = with_channels(details("ann"), "[]")
+    expect ann.get(mill).body == shown and grid.get(mill).body == shown
     expect ann.get("/facilities").text_at("items.0.name") == "ann's mill"
     expect grid.get("/facilities").int_at("items.size") == 1
     expect bo.get(mill).status() == 404 and bo.get("/facilities").int_at("items.size") == 0
     expect ann.put(mill, details("ann", 9000)).status() == 403
 
     expect grid.put(mill, details("bo", 9000)).status() == 204
-    expect bo.get(mill).body == details("bo", 9000)
+    expect bo.get(mill).body == with_channels(details("bo", 9000), "[]")
     expect ann.get(mill).status() == 404 and ann.get("/facilities").int_at("items.size") == 0
   })
 }
@@ -182,6 +188,81 @@ test "a facility needs a member to manage it, and a whole day's baseline" {
     expect grid.post("/facilities", details("ann", amounts: 95)).text_at("field") == "baseline_wh"
     expect grid.post("/facilities", details("ann", -1)).status() == 400
     expect grid.put("/facilities/unknown", details("ann")).status() == 404
+  })
+}
+
+// Writes channels as JSON, from their names and directions.
+fn channel_list(listed: [(Str, Str)]) -> Text {
+  entries = listed.map(((name, direction)) => {
+    json.object().put("name", name).put("direction", direction).finish()
+  })
+
+  "[{entries.join(",")}]"
+}
+
+fn three_channels() -> Text {
+  channel_list([("main", "import"), ("annex", "import"), ("solar", "export")])
+}
+
+fn many_channels(count: Size) -> Text {
+  names = List<Text>.filled_by(count, i => "c{i}")
+  channel_list(names.map(name => (name[..], "import")))
+}
+
+// Registers a facility of Ann's whose baseline is always 5,000 Wh, and returns its path.
+fn register_channels(grid: TestClient, channels: Str = three_channels()) -> Text {
+  reply = grid.post("/facilities", with_channels(details("ann", 5000), channels))
+  "/facilities/{reply.text_at("id")}"
+}
+
+test "a facility and its form show its channels, which an update keeps unless it has others" {
+  with_server(() => {
+    (grid, ann) = (log_in("grid"), sign_up("ann"))
+    mill = register_channels(grid)
+    form = "{claim_path(grid, mill)}/form"
+    expect [mill, form].all(at => ann.get(at).json_at("channels") == three_channels())
+
+    expect grid.put(mill, details("ann", 6000)).status() == 204
+    expect ann.get(mill).body == with_channels(details("ann", 6000), three_channels())
+
+    for channels in [
+      channel_list([("solar", "export"), ("main", "import"), ("Main", "import")]),
+      channel_list([("_", "import"), ("0-Az_9-", "import"), ("n".repeat(32), "export")]),
+      many_channels(12),
+      "[]",
+    ] {
+      expect grid.put(mill, with_channels(details("ann"), channels)).status() == 204
+      expect [mill, form].all(at => ann.get(at).json_at("channels") == channels)
+    }
+  })
+}
+
+test "channels that break a rule are refused" {
+  bad_names: List<Text> = ["a.b", "", "-a", " a", "a\n", "é", "n".repeat(33)]
+  bad_lists: List<Text> = [
+    channel_list([("main", "import"), ("main", "import")]),
+    channel_list([("main", "import"), ("annex", "import"), ("main", "export")]),
+    channel_list([("solar", "export")]),
+    channel_list([("main", "import"), ("solar", "both")]),
+    channel_list([("main", "Import")]),
+    many_channels(13),
+    `[{"name":"main"}]`,
+    `[{"direction":"import"}]`,
+    `[{"name":"main","direction":"import","unit":"wh"}]`,
+    `[{"name":"main","direction":{"import":null}}]`,
+    `[null]`,
+    "null",
+  ]
+  with_server(() => {
+    (grid, ann) = (log_in("grid"), sign_up("ann"))
+    mill = register_channels(grid)
+    for channels in bad_lists + bad_names.map(name => channel_list([(name, "import")])) {
+      facility = with_channels(details("ann"), channels)
+      expect grid.post("/facilities", facility).status() == 400
+      expect grid.put(mill, facility).status() == 400
+    }
+
+    expect ann.get(mill).json_at("channels") == three_channels()
   })
 }
 
@@ -508,7 +589,7 @@ fn has_sheet(client: TestClient, path: Str, lines: Str) -> Bool {
 
 test "a claim that was saved before channels keeps its sheet, its files and its credit" {
   with_old_data(grid => {
-    expect grid.get(old_mill).body == details("ann", 5000)
+    expect grid.get(old_mill).body == with_channels(details("ann", 5000), "[]")
     expect grid.get(old_claim).int_at("reduction_wh") == 8000
     expect grid.get("{old_claim}/files/2").body == "start,kwh\n2026-07-13 15:30,0.8\n"
     expect has_sheet(grid, old_claim, """
@@ -938,11 +1019,13 @@ test "another manager can't tell that a facility exists, or that it has claimed"
 fn set_up_customer(name: Str) -> Customer {
   (manager, spare, grid) = (sign_up(name), log_in(name), log_in("grid"))
   mill = register(grid, name)
-  _ = grid.put(mill, details(name, 2000))
-  _ = manager.get("{claim_path(grid, mill, "2026-07-15T15:00", "2026-07-15T16:00")}/form")
   auditor = sign_up("{name}-auditor")
   _ = grid.put("/auditors/{name}-auditor", "")
   _ = upload(manager, claim_path(grid, mill), [july_file()], july_log.replace("Chiller", name))
+  channels = channel_list([(name, "import"), ("solar", "export")])
+  _ = grid.post("/facilities", with_channels(details(name), channels))
+  _ = grid.put(mill, with_channels(details(name, 2000), channels))
+  _ = manager.get("{claim_path(grid, mill, "2026-07-15T15:00", "2026-07-15T16:00")}/form")
   Customer {
     people: [manager],
     staff: [grid, auditor],

@@ -6,6 +6,7 @@ import server/saved_state { Tx }
 import server/store
 import ./access
 import ./baseline { Baseline }
+import ./channels { Channels }
 import ./claim_form { FileName, Kind }
 import ./local_time { ZoneName }
 import ./quarter_hours { QuarterHour, Span }
@@ -17,7 +18,12 @@ pub type Name = Text where 1 <= it.size <= 200
 pub data Event { name: Name, time_zone: ZoneName, span: Span }
 
 // Its meter files, its log and its baseline all go by the clocks of `time_zone`.
-pub data Facility { name: Name, time_zone: ZoneName, baseline_wh: Baseline }
+pub data Facility {
+  name: Name,
+  time_zone: ZoneName,
+  baseline_wh: Baseline,
+  channels: Channels = [],
+}
 
 pub data ManagerIndexes { member: store.Index<Text> }
 
