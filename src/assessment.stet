@@ -7,7 +7,7 @@ import ./curtailment_log
 import ./interval_file
 import ./local_time
 import ./quarter_hours { QuarterHour, Span }
-import ./settlement { Faults, Period, Reading, Settlement, times_read }
+import ./settlement { ChannelFaults, Faults, Period, Reading, Settlement, times_read }
 
 // A line in one of the claim's files, which are numbered from 1.
 pub data Place { file: Int, name: Text, line: Int }
@@ -37,28 +37,25 @@ pub fn assess(uploads: [Upload], event: Span, baseline_wh: Baseline, local_zone:
   spec bad_files = all_unreadable(uploads, event, local_zone)
 
   claim (result is :accepted(_))
-    == (bad_files.is_empty()
-      and (every quarter_hour in event.first..event.end { times_read(sent, quarter_hour) == 1 })
-      and every period in periods {
-        event.starts_at() <= period.shed and period.restored <= event.ends_at()
-      })
+    == (bad_files.is_empty() and settlement.is_covered(event, sent, 0) and every period in periods {
+      event.starts_at() <= period.shed and period.restored <= event.ends_at()
+    })
 
   claim if result is :accepted(settled) {
     settled.intervals.size == event.size()
       and settled.reduction_wh == settled.intervals.sum(interval => interval.reduction_wh)
       and every i, interval in settled.intervals {
-        sent.has(interval.reading)
-          and is_from_interval_file(interval.reading, uploads)
-          and interval.reading.quarter_hour == event.first + i
+        interval.quarter_hour == event.first + i
           and interval.baseline_wh == baseline.during(event, baseline_wh, local_zone)[i]
-          and interval.reduction_wh == max(interval.baseline_wh - interval.reading.used_wh, 0)
+          and settlement.is_settled(interval, [], sent)
+          and every reading in interval.readings { is_from_interval_file(reading, uploads) }
       }
   }
 
   claim if result is :rejected(rejection) { rejection.unreadable == bad_files }
   claim if result is :rejected(rejection) {
     if bad_files.is_empty() {
-      lists(rejection, settlement.find_faults(event, sent, periods), sent, local_zone)
+      lists(rejection, settlement.find_faults(event, [], sent, periods), sent, local_zone)
     } else {
       rejection.missing == [] and rejection.doubled == [] and rejection.outside_event == []
     }
@@ -71,7 +68,13 @@ pub fn assess(uploads: [Upload], event: Span, baseline_wh: Baseline, local_zone:
     return :rejected(Rejection { message: "Some of the files can't be read.", unreadable })
   }
 
-  match settlement.settle(event, baseline.during(event, baseline_wh, local_zone), readings, log) {
+  match settlement.settle(
+    event,
+    baseline.during(event, baseline_wh, local_zone),
+    [],
+    readings,
+    log,
+  ) {
     :accepted(settled) => :accepted(settled)
     :rejected(faults) => :rejected(explain(faults, readings, uploads, local_zone))
   }
@@ -101,14 +104,17 @@ fn read_files(uploads: [Upload], event: Span, local_zone: Zone) -> Contents {
   Contents { readings, log, unreadable }
 }
 
+const no_faults = ChannelFaults { channel: 0, missing: [], doubled: [] }
+
 fn explain(faults: Faults, readings: [Reading], uploads: [Upload], local_zone: Zone) -> Rejection {
-  proved require settlement.is_rising(faults.doubled)
+  proved require every listed in faults.channels { settlement.is_rising(listed.doubled) }
   claim result.unreadable.is_empty() and lists(result, faults, readings, local_zone)
 
+  ChannelFaults { missing, doubled, .. } = (faults.channels.first() else no_faults)
   Rejection {
     message: "Each quarter-hour needs exactly one reading, and each period must be within the event.",
-    missing: faults.missing.map(quarter_hour => quarter_hours.label(quarter_hour, local_zone)),
-    doubled: locate(faults.doubled, readings, uploads, local_zone),
+    missing: missing.map(quarter_hour => quarter_hours.label(quarter_hour, local_zone)),
+    doubled: locate(doubled, readings, uploads, local_zone),
     outside_event: faults.outside.map(period => Outside {
       line: period.line,
       shed: local_time.write(period.shed, local_zone),
@@ -128,7 +134,7 @@ fn locate(
   claim result.size == doubled.size
   claim every i, entry in result {
     entry.start == quarter_hours.label(doubled[i], local_zone)
-      and entry.count == times_read(readings, doubled[i])
+      and entry.count == times_read(readings, 0, doubled[i])
   }
 
   var found = Map<QuarterHour, Doubled>()
@@ -151,7 +157,7 @@ fn locate(
     invariant every i, listed in found.entry_list() {
       listed.key == doubled[i]
         and listed.value.start == quarter_hours.label(doubled[i], local_zone)
-        and listed.value.count == times_read(readings[..at], doubled[i])
+        and listed.value.count == times_read(readings[..at], 0, doubled[i])
     }
 
     edit entry = found.get(quarter_hour) else continue
@@ -208,15 +214,16 @@ pub spec fn is_from_interval_file(reading: Reading, uploads: [Upload]) -> Bool {
 
 // The rejection has an entry for each of the faults, in their order, and no others.
 spec fn lists(rejection: Rejection, faults: Faults, readings: [Reading], local_zone: Zone) -> Bool {
-  rejection.missing.size == faults.missing.size
-    and rejection.doubled.size == faults.doubled.size
+  ChannelFaults { missing, doubled, .. } = (faults.channels.first() else no_faults)
+  rejection.missing.size == missing.size
+    and rejection.doubled.size == doubled.size
     and rejection.outside_event.size == faults.outside.size
-    and (every i, quarter_hour in faults.missing {
+    and (every i, quarter_hour in missing {
       rejection.missing[i] == quarter_hours.label(quarter_hour, local_zone)
     })
-    and (every i, quarter_hour in faults.doubled {
+    and (every i, quarter_hour in doubled {
       rejection.doubled[i].start == quarter_hours.label(quarter_hour, local_zone)
-        and rejection.doubled[i].count == times_read(readings, quarter_hour)
+        and rejection.doubled[i].count == times_read(readings, 0, quarter_hour)
     })
     and every i, period in faults.outside {
       rejection.outside_event[i].line == period.line

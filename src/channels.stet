@@ -16,3 +16,11 @@ pub type Channels = List<Channel>
   where it.size <= 12, "can have at most 12 channels",
     it.all(channel => it.count(other => other.name == channel.name) == 1), "can't repeat a name",
     it.is_empty() or it.any(channel => channel.direction is :import), "needs an import"
+
+// Other modules know a channel by its position in the list. A facility that has registered none is
+// settled as if it had one import, at position 0.
+pub fn channel_count(channels: Channels) -> Size { max(channels.size, 1) }
+
+pub fn is_export(channels: Channels, position: Int) -> Bool {
+  channels.get(position)?.direction == :export
+}

@@ -174,8 +174,9 @@ fn decide(
 type Approved { terms: Terms, uploads: [Upload], settled: Settlement }
   claim @settled.intervals.size == @terms.event.size()
   claim every i, interval in @settled.intervals {
-    interval.reading.quarter_hour == @terms.event.first + i
-      and assessment.is_from_interval_file(interval.reading, @uploads)
+    interval.quarter_hour == @terms.event.first + i
+      and interval.readings.size == max(@settled.channels.size, 1)
+      and every reading in interval.readings { assessment.is_from_interval_file(reading, @uploads) }
   }
 
 // `stored` has a file for each upload.

@@ -22,7 +22,7 @@ pub fn read(content: [u8], file: Int, event: Span, local_zone: Zone) -> List<Rea
 
     quarter_hour =
       quarter_hours.starting_at(start) else fail bad_row(row, "start must be on a quarter-hour")
-    readings.push(Reading { quarter_hour, used_wh: read_energy(row), file, line: row.line })
+    readings.push(Reading { quarter_hour, amount_wh: read_energy(row), file, line: row.line })
   })
 
   readings

@@ -8,7 +8,7 @@ fn afternoon() -> Span {
 // Returns each reading's position in the event, and its energy.
 fn usage(file: [u8], event: Span) -> List<(Int, Int)> {
   readings = read(file, 1, event, helpers.new_york())
-  readings.map(reading => (reading.quarter_hour - event.first, Int(reading.used_wh)))
+  readings.map(reading => (reading.quarter_hour - event.first, Int(reading.amount_wh)))
 }
 
 // A file for 1 November, from rows such as "01:15,7".
@@ -137,7 +137,7 @@ test "every row in the event gives one reading, with its own energy and line" (
     file.add("2026-07-14 {14 + position / 4}:{(position % 4 * 15).zero_pad(2)} , {energy} \n")
     if 4 <= position < 8 {
       quarter_hour = event.first + position - 4
-      expected.push(Reading { quarter_hour, used_wh, file: 7, line: at + 2 })
+      expected.push(Reading { quarter_hour, amount_wh: used_wh, file: 7, line: at + 2 })
     }
   }
 

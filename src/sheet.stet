@@ -2,7 +2,7 @@
 import csv
 import ./local_time
 import ./quarter_hours
-import ./settlement { Interval }
+import ./settlement { Interval, Reading }
 import ./state { Claim }
 
 // There's no row for the total, so that a sum of the column gives it.
@@ -11,16 +11,24 @@ pub fn of(accepted: Claim) -> csv.Writer {
   sheet.write_row(["start", "baseline_wh", "used_wh", "reduction_wh", "file", "file_name", "line"])
 
   local_zone = local_time.zone_named(accepted.time_zone)
-  for Interval { reading, baseline_wh, reduction_wh } in accepted.settlement.intervals {
-    sheet.write_row([
-      quarter_hours.label(reading.quarter_hour, local_zone),
+  for Interval {
+    quarter_hour,
+    readings,
+    used_wh,
+    baseline_wh,
+    reduction_wh,
+  } in accepted.settlement.intervals {
+    var row: List<Text> = [
+      quarter_hours.label(quarter_hour, local_zone),
       "{baseline_wh}",
-      "{reading.used_wh}",
+      "{used_wh}",
       "{reduction_wh}",
-      "{reading.file}",
-      accepted.files[reading.file - 1].name,
-      "{reading.line}",
-    ])
+    ]
+    for Reading { file, line, .. } in readings {
+      row.extend(["{file}", accepted.files[file - 1].name, "{line}"])
+    }
+
+    sheet.write_row(row)
   }
 
   sheet

@@ -6,7 +6,7 @@ import server/saved_state { Tx }
 import server/store
 import ./access
 import ./baseline { Baseline }
-import ./channels { Channels }
+import ./channels { channel_count, Channels }
 import ./claim_form { FileName, Kind }
 import ./local_time { ZoneName }
 import ./quarter_hours { QuarterHour, Span }
@@ -45,16 +45,17 @@ pub data Claim {
 
 // Whether it has each of the event's quarter-hours once, in order, and no others.
 pub fn Claim.covers(self, event: Span) -> Bool {
-  @settlement.intervals.size == event.size() and every i, interval in @settlement.intervals {
-    interval.reading.quarter_hour == event.first + i
-  }
+  @settlement.intervals.size == event.size()
+    and every i, interval in @settlement.intervals { interval.quarter_hour == event.first + i }
 }
 
-// Whether each reading points to one of the claim's own interval files.
+// Whether each channel has a reading throughout, which points to one of the claim's interval files.
 pub fn Claim.is_traceable(self) -> Bool {
   @settlement.intervals.all(interval => {
-    1 <= interval.reading.file <= @files.size
-      and @files[interval.reading.file - 1].kind is :intervals
+    interval.readings.size == channel_count(@settlement.channels)
+      and interval.readings.all(reading => {
+        1 <= reading.file <= @files.size and @files[reading.file - 1].kind is :intervals
+      })
   })
 }
 
@@ -71,7 +72,7 @@ pub ClaimIndexes is store.Indexes<ClaimKey, Private<Claim>> {
 
     // These are unique, so the store won't credit a facility twice even if two events overlap.
     for interval in stored.read_for_index(@credited).settlement.intervals {
-      @credited.add_unique((key.0, interval.reading.quarter_hour))
+      @credited.add_unique((key.0, interval.quarter_hour))
     }
   }
 }

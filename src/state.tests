@@ -10,12 +10,12 @@ fn event_during(first: Int, end: Int) -> Event {
 fn claim_during(facility_id: Str, span: Span, file: Int = 1) -> Private<Claim> {
   readings = List.filled_by(span.size(), i => Reading {
     quarter_hour: span.first + i,
-    used_wh: 1,
+    amount_wh: 1,
     file: if i == span.size() - 1 { file } else { 1 },
     line: i + 2,
   })
 
-  outcome = settlement.settle(span, List<WattHours>.filled(span.size(), 5), readings, [])
+  outcome = settlement.settle(span, List<WattHours>.filled(span.size(), 5), [], readings, [])
   :accepted(settled) = outcome else panic("it's complete")
   Private(facility_id, Claim {
     accepted_at: Moment.epoch(),

@@ -36,7 +36,7 @@ test "other columns make no difference to an interval file or a log" (extras: Ex
 
   file = with_columns(["start", each("wh", "kwh")], [from, "0"], extras)
   expect interval_file.read(file, 1, event, local_zone)
-    == [Reading { quarter_hour: event.first, used_wh: 0, file: 1, line: 2 }]
+    == [Reading { quarter_hour: event.first, amount_wh: 0, file: 1, line: 2 }]
 
   log = with_columns(["shed", "restored"], [from, to], extras)
   expect curtailment_log.read(log, local_zone)
