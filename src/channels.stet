@@ -24,3 +24,7 @@ pub fn channel_count(channels: Channels) -> Size { max(channels.size, 1) }
 pub fn is_export(channels: Channels, position: Int) -> Bool {
   channels.get(position)?.direction == :export
 }
+
+pub fn position_of(channels: Channels, name: Str) -> Size? {
+  channels.find_where(channel => channel.name == name)
+}

@@ -1,6 +1,7 @@
 import time
 import zone { Zone }
 import ./baseline { Baseline }
+import ./channels { Channel, Channels }
 import ./local_time
 import ./quarter_hours { QuarterHour, Span }
 import ./settlement { WattHours }
@@ -41,3 +42,9 @@ pub fn meter_file(covered: Span, pattern: Str = "%F %R", used_wh: fn(Int) -> Int
 // A baseline in which no two amounts are alike: 1,000 Wh at midnight, and 10 more each
 // quarter-hour.
 pub fn rising_baseline() -> Baseline { List<WattHours>.filled_by(96, i => 1000 + 10 * i) }
+
+pub const main_annex_solar: Channels = [
+  Channel { name: "main", direction: :import },
+  Channel { name: "annex", direction: :import },
+  Channel { name: "solar", direction: :export },
+]

@@ -1,5 +1,6 @@
-// Reads a meter's interval file, which has a row for each quarter-hour.
+// Reads a meter's interval file, which has a row for each quarter-hour of each of its channels.
 import zone { Zone }
+import ./channels { channel_count, Channels, position_of }
 import ./quarter_hours { Span }
 import ./settlement { Reading, WattHours }
 import ./uploaded_csv { bad_row, Row }
@@ -8,24 +9,46 @@ type KilowattHours = Decimal(3)
 
 // Returns the readings that fall in the event. Any other row needs only a readable time, so a gap
 // in the meter's record at another hour doesn't hold up a claim.
-pub fn read(content: [u8], file: Int, event: Span, local_zone: Zone) -> List<Reading> {
+//
+// `sent_as` is the channel that the whole file is for, if its field named one.
+pub fn read(
+  content: [u8],
+  file: Int,
+  event: Span,
+  local_zone: Zone,
+  channels: Channels = [],
+  sent_as: Size? = none,
+) -> List<Reading> {
   claim if succeeds {
     every reading in result {
       reading.file == file and event.first <= reading.quarter_hour < event.end
     }
   }
 
-  var readings = List<Reading>(), order = RowOrder {}
-  uploaded_csv.each_row(content, ["start"], optional: ["wh", "kwh"], row => {
-    start = read_start(row, edit order, event, local_zone) else return
+  claim if succeeds and sent_as is some(channel) and channel < channels.size {
+    every reading in result { reading.channel == channel }
+  }
+
+  only_channel: Size? = if channels.is_empty() { 0 } else { sent_as }
+  required: List<Str> = if only_channel is none { ["start", "channel"] } else { ["start"] }
+  var readings = List<Reading>(), orders = List.filled(channel_count(channels), RowOrder {})
+  uploaded_csv.each_row(content, required, optional: ["wh", "kwh"], row => {
+    // Meters also list other things, such as reactive power.
+    channel = (only_channel else read_channel(row, channels)) else return
+    start = read_start(row, edit orders[channel], event, local_zone) else return
     if not touches(event, start) { return }
 
     quarter_hour =
       quarter_hours.starting_at(start) else fail bad_row(row, "start must be on a quarter-hour")
-    readings.push(Reading { quarter_hour, amount_wh: read_energy(row), file, line: row.line })
+    amount_wh = read_energy(row)
+    readings.push(Reading { quarter_hour, amount_wh, file, line: row.line, channel })
   })
 
   readings
+}
+
+fn read_channel(row: Row, channels: Channels) -> Size? {
+  position_of(channels, row.get("channel") else panic("the header was checked"))
 }
 
 // Whether any part of a reading that begins at `start` is in the event.
@@ -62,7 +85,7 @@ fn read_start(row: Row, edit order: RowOrder, event: Span, local_zone: Zone) -> 
 }
 
 // Many meters write no offsets, and just list the repeated hour twice. Only the order of the rows
-// then tells its two passes apart.
+// then tells its two passes apart. Each channel's rows have their own.
 type RowOrder {
   furthest: Moment? = none,
   is_furthest_a_guess: Bool = false,

@@ -1,4 +1,5 @@
-import ./helpers { fall_back_day, meter_file, span, spring_forward_day }
+import random
+import ./helpers { fall_back_day, main_annex_solar, meter_file, span, spring_forward_day }
 import ./uploaded_csv { Unreadable }
 
 fn afternoon() -> Span {
@@ -194,4 +195,75 @@ test "a file that can't be read says where" {
 test "no cell makes the reader panic" (start: Text, energy: Text, is_on_time: Bool) {
   file = "start,{each("wh", "kwh")}\n{if is_on_time { "2026-07-14 15:00" } else { start }},{energy}"
   _ = usage(file, afternoon()) catch _ { return }
+}
+
+// ## With channels
+
+// Returns each reading's channel, its position in the event, and its energy.
+fn usage_by_channel(file: [u8], event: Span, sent_as: Size? = none) -> List<(Int, Int, Int)> {
+  read(file, 1, event, helpers.new_york(), main_annex_solar, sent_as).map(reading => {
+    (Int(reading.channel), reading.quarter_hour - event.first, Int(reading.amount_wh))
+  })
+}
+
+test "a row is for the channel that it names, and any other row is ignored" {
+  other = each("kvarh", "MAIN", "mai", "main.", "")
+  rest = each("2026-07-14 15:00,1", "2026-07-14 15:07,-7", "Total,", "2026-07-14 15:00,x")
+  file = " CHANNEL ,start,wh\n solar ,2026-07-14 15:15,7\n{other},{rest}\nmain,2026-07-14 15:00,8"
+  expect usage_by_channel(file, afternoon()) == [(2, 1, 7), (0, 0, 8)]
+}
+
+test "a file that isn't sent as one channel's needs one channel column, and good rows" {
+  (file, line) = each(
+    ("start,wh", 1),
+    ("\nstart,wh\n2026-07-14 15:00,1", 2),
+    ("channel,start,wh,Channel\nmain,2026-07-14 15:00,1,main", 1),
+    ("channel,start,wh\nsolar,2026-07-14 15:00,-1", 2),
+    ("channel,start,wh\nannex,Total,1", 2),
+    ("channel,start,wh\nkvarh,2026-07-14 15:00", 2),
+  )
+  expect usage_by_channel(file, afternoon()) fails Unreadable { line: found, .. } and found == line
+}
+
+test "channel columns are ignored in one channel's file, or if the facility has none" {
+  (headings, cells) = each(("", ""), (",channel", ",main"), (",channel,channel", ",kvarh,"))
+  file = "start,wh{headings}\n2026-07-14 15:00,5{cells}"
+  expect usage_by_channel(file, afternoon(), sent_as: 2) == [(2, 0, 5)]
+  expect usage(file, afternoon()) == [(0, 5)]
+}
+
+// Each channel's rows are a run through the repeated hour, which may be backward. They're shuffled
+// together with rows to ignore, keeping each one's order.
+test "a channel's rows are read as they would be in a file of their own" (seed: u64) {
+  var rng = random.new(seed), waiting = List<List<Text>>()
+  var expected = List<(Int, Int, Int)>(), is_readable = true
+  day = fall_back_day()
+  for channel in 0..4 {
+    run = Span { first: day.first + rng.below(8), end: day.first + 8 + rng.below(8) }
+    var rows = meter_file(run, i => 100 * channel + i).lines()[1..].map(row => "{row}")
+    if rng.below(6) == 0 { rows.reverse() }
+    if channel < 3 {
+      alone = usage("start,wh\n" + rows.join("\n"), day) catch _ {
+        is_readable = false
+        List<(Int, Int)>()
+      }
+
+      expected += alone.map(((position, amount)) => (Int(channel), position, amount))
+    }
+
+    name = ["main", "annex", "solar", "kvarh"][channel]
+    waiting.push(rows.map(row => "{name},{row}\n"))
+  }
+
+  var file = "channel,start,wh\n"
+  while not waiting.is_empty() {
+    file.add(waiting[rng.below(waiting.size)].remove(0))
+    waiting.retain(rows => not rows.is_empty())
+  }
+
+  if is_readable {
+    expect usage_by_channel(file, day).sorted_by(found => found.0) == expected
+  } else {
+    expect usage_by_channel(file, day) fails Unreadable { .. }
+  }
 }
