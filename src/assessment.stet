@@ -2,6 +2,7 @@
 import json { Json }
 import zone { Zone }
 import ./baseline { Baseline }
+import ./channels { Channels }
 import ./claim_form { Upload }
 import ./curtailment_log
 import ./interval_file
@@ -16,10 +17,14 @@ pub data Place { file: Int, name: Text, line: Int }
 pub data Doubled { start: Text, count: Int, readings: List<Place> }
 
 const max_readings_shown = 10
+const max_shown_per_channel = 2
+
+pub data ChannelAtFault { name: Text, missing: List<Text>, doubled: List<Doubled> }
 
 pub data Outside { line: Int, shed: Text, restored: Text }
 pub data UnreadableFile { file: Int, name: Text, line: Int, reason: Text }
 
+// `missing` and `doubled` are for a facility that has no channels, and `channels` for any other.
 pub data Rejection is Json {
   error: Text = "claim_rejected",
   message: Text,
@@ -27,27 +32,39 @@ pub data Rejection is Json {
   missing: List<Text> = [],
   doubled: List<Doubled> = [],
   outside_event: List<Outside> = [],
+  channels: List<ChannelAtFault> = [],
 }
 
 pub type Verdict = accepted(Settlement) | rejected(Rejection)
 
-pub fn assess(uploads: [Upload], event: Span, baseline_wh: Baseline, local_zone: Zone) -> Verdict {
-  spec sent = all_readings(uploads, event, local_zone)
+pub fn assess(
+  uploads: [Upload],
+  event: Span,
+  baseline_wh: Baseline,
+  channels: Channels,
+  local_zone: Zone,
+) -> Verdict {
+  spec sent = all_readings(uploads, event, channels, local_zone)
   spec periods = all_periods(uploads, local_zone)
-  spec bad_files = all_unreadable(uploads, event, local_zone)
+  spec bad_files = all_unreadable(uploads, event, channels, local_zone)
 
   claim (result is :accepted(_))
-    == (bad_files.is_empty() and settlement.is_covered(event, sent, 0) and every period in periods {
-      event.starts_at() <= period.shed and period.restored <= event.ends_at()
-    })
+    == (bad_files.is_empty()
+      and (every channel in 0..max(channels.size, 1) {
+        settlement.is_covered(event, sent, channel)
+      })
+      and every period in periods {
+        event.starts_at() <= period.shed and period.restored <= event.ends_at()
+      })
 
   claim if result is :accepted(settled) {
-    settled.intervals.size == event.size()
+    settled.channels == channels
+      and settled.intervals.size == event.size()
       and settled.reduction_wh == settled.intervals.sum(interval => interval.reduction_wh)
       and every i, interval in settled.intervals {
         interval.quarter_hour == event.first + i
           and interval.baseline_wh == baseline.during(event, baseline_wh, local_zone)[i]
-          and settlement.is_settled(interval, [], sent)
+          and settlement.is_settled(interval, channels, sent)
           and every reading in interval.readings { is_from_interval_file(reading, uploads) }
       }
   }
@@ -55,37 +72,41 @@ pub fn assess(uploads: [Upload], event: Span, baseline_wh: Baseline, local_zone:
   claim if result is :rejected(rejection) { rejection.unreadable == bad_files }
   claim if result is :rejected(rejection) {
     if bad_files.is_empty() {
-      lists(rejection, settlement.find_faults(event, [], sent, periods), sent, local_zone)
+      lists(
+        rejection,
+        settlement.find_faults(event, channels, sent, periods),
+        channels,
+        sent,
+        local_zone,
+      )
     } else {
-      rejection.missing == [] and rejection.doubled == [] and rejection.outside_event == []
+      rejection.missing == []
+        and rejection.doubled == []
+        and rejection.outside_event == []
+        and rejection.channels == []
     }
   }
 
-  Contents { readings, log, unreadable } = read_files(uploads, event, local_zone)
+  Contents { readings, log, unreadable } = read_files(uploads, event, channels, local_zone)
 
   // Without those files, a list of missing intervals would only mislead.
   if not unreadable.is_empty() {
     return :rejected(Rejection { message: "Some of the files can't be read.", unreadable })
   }
 
-  match settlement.settle(
-    event,
-    baseline.during(event, baseline_wh, local_zone),
-    [],
-    readings,
-    log,
-  ) {
+  baselines = baseline.during(event, baseline_wh, local_zone)
+  match settlement.settle(event, baselines, channels, readings, log) {
     :accepted(settled) => :accepted(settled)
-    :rejected(faults) => :rejected(explain(faults, readings, uploads, local_zone))
+    :rejected(faults) => :rejected(explain(faults, channels, readings, uploads, local_zone))
   }
 }
 
 data Contents { readings: List<Reading>, log: List<Period>, unreadable: List<UnreadableFile> }
 
-fn read_files(uploads: [Upload], event: Span, local_zone: Zone) -> Contents {
-  claim result.readings == all_readings(uploads, event, local_zone)
+fn read_files(uploads: [Upload], event: Span, channels: Channels, local_zone: Zone) -> Contents {
+  claim result.readings == all_readings(uploads, event, channels, local_zone)
   claim result.log == all_periods(uploads, local_zone)
-  claim result.unreadable == all_unreadable(uploads, event, local_zone)
+  claim result.unreadable == all_unreadable(uploads, event, channels, local_zone)
   claim every reading in result.readings { is_from_interval_file(reading, uploads) }
 
   var readings = List<Reading>(), log = List<Period>(), unreadable = List<UnreadableFile>()
@@ -93,7 +114,9 @@ fn read_files(uploads: [Upload], event: Span, local_zone: Zone) -> Contents {
     file = at + 1
     {
       match upload.kind {
-        :intervals => readings.append(interval_file.read(upload.content, file, event, local_zone))
+        :intervals => readings.append(
+          interval_file.read(upload.content, file, event, local_zone, channels, upload.channel)
+        )
         :log => log.append(curtailment_log.read(upload.content, local_zone))
       }
     } catch e {
@@ -104,39 +127,55 @@ fn read_files(uploads: [Upload], event: Span, local_zone: Zone) -> Contents {
   Contents { readings, log, unreadable }
 }
 
-const no_faults = ChannelFaults { channel: 0, missing: [], doubled: [] }
-
-fn explain(faults: Faults, readings: [Reading], uploads: [Upload], local_zone: Zone) -> Rejection {
+fn explain(
+  faults: Faults,
+  channels: Channels,
+  readings: [Reading],
+  uploads: [Upload],
+  local_zone: Zone,
+) -> Rejection {
   proved require every listed in faults.channels { settlement.is_rising(listed.doubled) }
-  claim result.unreadable.is_empty() and lists(result, faults, readings, local_zone)
+  claim result.unreadable.is_empty() and lists(result, faults, channels, readings, local_zone)
 
-  ChannelFaults { missing, doubled, .. } = (faults.channels.first() else no_faults)
-  Rejection {
+  var rejection = Rejection {
     message: "Each quarter-hour needs exactly one reading, and each period must be within the event.",
-    missing: missing.map(quarter_hour => quarter_hours.label(quarter_hour, local_zone)),
-    doubled: locate(doubled, readings, uploads, local_zone),
     outside_event: faults.outside.map(period => Outside {
       line: period.line,
       shed: local_time.write(period.shed, local_zone),
       restored: local_time.write(period.restored, local_zone),
     }),
   }
+
+  if not channels.is_empty() {
+    rejection.channels = faults.channels.map(listed => ChannelAtFault {
+      name: channels[listed.channel].name,
+      missing: labels(listed.missing, local_zone),
+      doubled: locate(listed, max_shown_per_channel, readings, uploads, local_zone),
+    })
+  } else if faults.channels.first() is some(only) {
+    rejection.missing = labels(only.missing, local_zone)
+    rejection.doubled = locate(only, max_readings_shown, readings, uploads, local_zone)
+  }
+
+  rejection
 }
 
-// Finds the lines that each doubled quarter-hour's readings came from.
+fn labels(listed: [QuarterHour], local_zone: Zone) -> List<Text> {
+  listed.map(quarter_hour => quarter_hours.label(quarter_hour, local_zone))
+}
+
+// Finds the lines that each of a channel's doubled quarter-hours got its readings from.
 fn locate(
-  doubled: [QuarterHour],
+  faults: ChannelFaults,
+  max_shown: Int,
   readings: [Reading],
   uploads: [Upload],
   local_zone: Zone,
 ) -> List<Doubled> {
-  proved require settlement.is_rising(doubled)
-  claim result.size == doubled.size
-  claim every i, entry in result {
-    entry.start == quarter_hours.label(doubled[i], local_zone)
-      and entry.count == times_read(readings, 0, doubled[i])
-  }
+  proved require settlement.is_rising(faults.doubled)
+  claim lists_doubled(result, faults, readings, local_zone)
 
+  doubled = faults.doubled
   var found = Map<QuarterHour, Doubled>()
   for at, quarter_hour in doubled {
     invariant found.entry_list().size == at
@@ -152,17 +191,18 @@ fn locate(
     found[quarter_hour] = Doubled { start, count: 0, readings: [] }
   }
 
-  for at, Reading { quarter_hour, file, line, .. } in readings {
+  for at, Reading { quarter_hour, file, line, channel, .. } in readings {
     invariant found.entry_list().size == doubled.size
     invariant every i, listed in found.entry_list() {
       listed.key == doubled[i]
         and listed.value.start == quarter_hours.label(doubled[i], local_zone)
-        and listed.value.count == times_read(readings[..at], 0, doubled[i])
+        and listed.value.count == times_read(readings[..at], faults.channel, doubled[i])
     }
 
+    if channel != faults.channel { continue }
     edit entry = found.get(quarter_hour) else continue
     entry.count += 1
-    if entry.count <= max_readings_shown {
+    if entry.count <= max_shown {
       entry.readings.push(Place { file, name: uploads[file - 1].name, line })
     }
   }
@@ -174,9 +214,23 @@ fn locate(
 
 // What the readers make of the claim's files, one after another. A file that can't be read adds
 // nothing to the first two.
-spec fn all_readings(uploads: [Upload], event: Span, local_zone: Zone) -> [Reading] {
+spec fn all_readings(
+  uploads: [Upload],
+  event: Span,
+  channels: Channels,
+  local_zone: Zone,
+) -> [Reading] {
   range_list(0, uploads.size).flat_map(at => if uploads[at].kind is :intervals {
-    interval_file.read(uploads[at].content, at + 1, event, local_zone) catch _ { [] }
+    interval_file.read(
+      uploads[at].content,
+      at + 1,
+      event,
+      local_zone,
+      channels,
+      uploads[at].channel,
+    ) catch _ {
+      []
+    }
   } else {
     []
   })
@@ -190,11 +244,23 @@ spec fn all_periods(uploads: [Upload], local_zone: Zone) -> [Period] {
   })
 }
 
-spec fn all_unreadable(uploads: [Upload], event: Span, local_zone: Zone) -> [UnreadableFile] {
+spec fn all_unreadable(
+  uploads: [Upload],
+  event: Span,
+  channels: Channels,
+  local_zone: Zone,
+) -> [UnreadableFile] {
   range_list(0, uploads.size).flat_map(at => {
-    Upload { kind, name, content } = uploads[at]
+    Upload { kind, name, content, channel } = uploads[at]
     match kind {
-      :intervals => if interval_file.read(content, at + 1, event, local_zone) fails e {
+      :intervals => if interval_file.read(
+        content,
+        at + 1,
+        event,
+        local_zone,
+        channels,
+        channel,
+      ) fails e {
         [UnreadableFile { file: at + 1, name, line: e.line, reason: e.reason }]
       } else {
         []
@@ -213,21 +279,53 @@ pub spec fn is_from_interval_file(reading: Reading, uploads: [Upload]) -> Bool {
 }
 
 // The rejection has an entry for each of the faults, in their order, and no others.
-spec fn lists(rejection: Rejection, faults: Faults, readings: [Reading], local_zone: Zone) -> Bool {
-  ChannelFaults { missing, doubled, .. } = (faults.channels.first() else no_faults)
-  rejection.missing.size == missing.size
-    and rejection.doubled.size == doubled.size
+spec fn lists(
+  rejection: Rejection,
+  faults: Faults,
+  channels: Channels,
+  readings: [Reading],
+  local_zone: Zone,
+) -> Bool {
+  lists_quarter_hours = if not channels.is_empty() {
+    rejection.missing == []
+      and rejection.doubled == []
+      and rejection.channels.size == faults.channels.size
+      and every i, listed in faults.channels {
+        channels.get(listed.channel)?.name == rejection.channels[i].name
+          and lists_missing(rejection.channels[i].missing, listed, local_zone)
+          and lists_doubled(rejection.channels[i].doubled, listed, readings, local_zone)
+      }
+  } else if faults.channels.first() is some(only) {
+    rejection.channels == []
+      and lists_missing(rejection.missing, only, local_zone)
+      and lists_doubled(rejection.doubled, only, readings, local_zone)
+  } else {
+    rejection.channels == [] and rejection.missing == [] and rejection.doubled == []
+  }
+
+  lists_quarter_hours
     and rejection.outside_event.size == faults.outside.size
-    and (every i, quarter_hour in missing {
-      rejection.missing[i] == quarter_hours.label(quarter_hour, local_zone)
-    })
-    and (every i, quarter_hour in doubled {
-      rejection.doubled[i].start == quarter_hours.label(quarter_hour, local_zone)
-        and rejection.doubled[i].count == times_read(readings, 0, quarter_hour)
-    })
     and every i, period in faults.outside {
       rejection.outside_event[i].line == period.line
         and rejection.outside_event[i].shed == local_time.write(period.shed, local_zone)
         and rejection.outside_event[i].restored == local_time.write(period.restored, local_zone)
     }
+}
+
+spec fn lists_missing(missing: [Text], faults: ChannelFaults, local_zone: Zone) -> Bool {
+  missing.size == faults.missing.size and every i, quarter_hour in faults.missing {
+    missing[i] == quarter_hours.label(quarter_hour, local_zone)
+  }
+}
+
+spec fn lists_doubled(
+  doubled: [Doubled],
+  faults: ChannelFaults,
+  readings: [Reading],
+  local_zone: Zone,
+) -> Bool {
+  doubled.size == faults.doubled.size and every i, quarter_hour in faults.doubled {
+    doubled[i].start == quarter_hours.label(quarter_hour, local_zone)
+      and doubled[i].count == times_read(readings, faults.channel, quarter_hour)
+  }
 }

@@ -11,8 +11,9 @@ pub type Kind = intervals | log
 
 pub type FileName = Text where it.size <= 255
 
-// The client chose `name`, so it's only for showing.
-pub data Upload { kind: Kind, name: FileName, content: List<u8> }
+// The client chose `name`, so it's only for showing. `channel` is the position of the one that its
+// field named, if any.
+pub data Upload { kind: Kind, name: FileName, content: List<u8>, channel: Size? = none }
 
 // Returns the files in the order that they were sent. Exactly one of them is the log. They're held
 // in memory until the claim is decided, so that they can be saved all together or not at all.

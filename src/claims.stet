@@ -141,7 +141,8 @@ fn decide(
   request: Request,
 ) -> Response {
   spec facility_zone = local_time.zone_named(terms.facility.time_zone)
-  spec expected = assessment.assess(uploads, terms.event, terms.facility.baseline_wh, facility_zone)
+  spec expected =
+    assessment.assess(uploads, terms.event, terms.facility.baseline_wh, [], facility_zone)
 
   claim before keep(_, kept_facility, kept_event, approved) {
     kept_facility == facility_id
@@ -161,7 +162,7 @@ fn decide(
 
   verdict = request.compute(() => {
     local_zone = local_time.zone_named(terms.facility.time_zone)
-    assessment.assess(uploads, terms.event, terms.facility.baseline_wh, local_zone)
+    assessment.assess(uploads, terms.event, terms.facility.baseline_wh, [], local_zone)
   })
 
   match verdict {
