@@ -1,4 +1,5 @@
 import multipart { Part }
+import ./helpers { main_annex_solar }
 
 fn file(field: Str, content: [u8], name: Str = "a.csv") -> Part {
   :file(field, name, "text/csv", content)
@@ -6,7 +7,7 @@ fn file(field: Str, content: [u8], name: Str = "a.csv") -> Part {
 
 fn receive_in_chunks(body: [u8], content_type: Str, chunk_size: Int) -> List<Upload> {
   var at = 0
-  receive(content_type, () => {
+  receive(content_type, main_annex_solar, () => {
     if at >= body.size { return none }
     at += chunk_size
     copy body[at - chunk_size..min(at, body.size)]
@@ -34,6 +35,19 @@ test "a form has one log, and nothing but its files" {
   expect send([log, file("interval", "x")]) fails error.Error { status: 400, .. }
   expect send([log, :field("intervals", "x")]) fails error.Error { status: 400, .. }
   expect send([file("log", "x", "n".repeat(256))]) fails error.Error { status: 400, .. }
+}
+
+test "an interval file's field may name one of the facility's channels, exactly" {
+  log = file("log", "x")
+  uploads =
+    send([file("intervals.solar", "x"), file("intervals", "x"), file("intervals.main", "x"), log])
+  expect uploads.map(upload => upload.channel) == [2, none, 0, none]
+  expect uploads[..3].all(upload => upload.kind is :intervals)
+
+  field =
+    each("intervals.Main", "intervals.", "intervals. main", "intervals.main.", "log.main", "main")
+  expect send([log, file(field, "x")]) fails error.Error { status: 400, .. }
+  expect send([log, :field("intervals.main", "x")]) fails error.Error { status: 400, .. }
 }
 
 test "a form that's cut short is refused" {

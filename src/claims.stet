@@ -118,7 +118,9 @@ fn submit(
 ) {
   terms = terms_for(database.state(), caller, facility, event, Clock.now())
   slots.try_run(uploads_per_member, caller.id, () => {
-    uploads = claim_form.receive(request.header("content-type"), () => out.next_chunk(request))
+    content_type = request.header("content-type")
+    uploads =
+      claim_form.receive(content_type, terms.facility.channels, () => out.next_chunk(request))
     deliver(edit out, decide(caller, facility, event, terms, uploads, request))
   }) else fail error.new(429, "You have too many uploads under way.", code: "busy")
 }
@@ -141,8 +143,9 @@ fn decide(
   request: Request,
 ) -> Response {
   spec facility_zone = local_time.zone_named(terms.facility.time_zone)
-  spec expected =
-    assessment.assess(uploads, terms.event, terms.facility.baseline_wh, [], facility_zone)
+  spec expected = assessment.assess(
+    uploads, terms.event, terms.facility.baseline_wh, terms.facility.channels, facility_zone,
+  )
 
   claim before keep(_, kept_facility, kept_event, approved) {
     kept_facility == facility_id
@@ -162,7 +165,9 @@ fn decide(
 
   verdict = request.compute(() => {
     local_zone = local_time.zone_named(terms.facility.time_zone)
-    assessment.assess(uploads, terms.event, terms.facility.baseline_wh, [], local_zone)
+    assessment.assess(
+      uploads, terms.event, terms.facility.baseline_wh, terms.facility.channels, local_zone,
+    )
   })
 
   match verdict {
@@ -173,6 +178,7 @@ fn decide(
 
 // A claim that's ready to be saved. The store's rules are proved from its claims.
 type Approved { terms: Terms, uploads: [Upload], settled: Settlement }
+  claim @settled.channels == @terms.facility.channels
   claim @settled.intervals.size == @terms.event.size()
   claim every i, interval in @settled.intervals {
     interval.quarter_hour == @terms.event.first + i

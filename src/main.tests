@@ -565,6 +565,173 @@ test "an auditor sees every record until they're dismissed, and changes nothing"
   })
 }
 
+// ## Claims from several channels
+
+// A file with a row for each amount, from 15:00 on 14 July.
+fn afternoon_file(amounts: [Int]) -> Text {
+  rows =
+    List<Text>.filled_by(amounts.size, i => "2026-07-14 15:{(15 * i).zero_pad(2)},{amounts[i]}\n")
+  "start,wh\n" + rows.join("")
+}
+
+// A file's field, its name and its content.
+type Sent = (Text, Text, Text)
+
+fn main_file(field: Str = "intervals.main") -> Sent {
+  (field, "m.csv", afternoon_file([1000, 4000, 500]))
+}
+
+fn annex_file(field: Str = "intervals.annex") -> Sent {
+  (field, "a.csv", afternoon_file([200, 1500, 100]))
+}
+
+fn solar_file() -> Sent { ("intervals.solar", "s.csv", afternoon_file([0, 300, 2000])) }
+
+fn short_claim_path(grid: TestClient, facility: Str) -> Text {
+  claim_path(grid, facility, to: "2026-07-14T15:45")
+}
+
+fn send_files(
+  client: TestClient,
+  path: Str,
+  files: [Sent] = [main_file(), annex_file(), solar_file()],
+  period: Str = "2026-07-14 15:00,2026-07-14 15:45",
+) -> Reply {
+  log = "shed,restored\n{period}\n"
+  parts = files.map(file => multipart.Part.file(file.0, file.1, "text/csv", file.2))
+  send_form(client, path, parts + [:file("log", "log.csv", "text/csv", log)])
+}
+
+const three_channel_sheet = """
+  start,baseline_wh,used_wh,reduction_wh,main.import_wh,main.file,main.file_name,main.line,annex.import_wh,annex.file,annex.file_name,annex.line,solar.export_wh,solar.file,solar.file_name,solar.line
+  2026-07-14T15:00:00-04:00,5000,1200,3800,1000,1,m.csv,2,200,2,a.csv,2,0,3,s.csv,2
+  2026-07-14T15:15:00-04:00,5000,5200,0,4000,1,m.csv,3,1500,2,a.csv,3,300,3,s.csv,3
+  2026-07-14T15:30:00-04:00,5000,0,5000,500,1,m.csv,4,100,2,a.csv,4,2000,3,s.csv,4
+  """
+
+test "a file for each channel is settled, and no later change of channels alters its record" {
+  with_server(() => {
+    (grid, ann) = (log_in("grid"), sign_up("ann"))
+    mill = register_channels(grid)
+    path = short_claim_path(grid, mill)
+    reply = send_files(ann, path)
+    expect reply.status() == 201 and reply.int_at("interval_count") == 3
+    expect reply.int_at("reduction_wh") == 8800 and reply.text_at("files.2.kind") == "intervals"
+    expect has_sheet(ann, path, three_channel_sheet)
+    expect ann.get("{path}/files/3").body == solar_file().2
+
+    swapped = channel_list([("solar", "import"), ("main", "export")])
+    for (update, shown) in [
+      (details("ann", 6000), three_channels()),
+      (with_channels(details("ann"), "[]"), "[]"),
+      (with_channels(details("ann"), swapped), swapped),
+    ] {
+      expect grid.put(mill, update).status() == 204 and ann.get(mill).json_at("channels") == shown
+      expect ann.get(path).body == reply.body and has_sheet(ann, path, three_channel_sheet)
+
+      kill()
+      start([])
+      expect ann.get(mill).json_at("channels") == shown
+      expect ann.get(path).body == reply.body and has_sheet(ann, path, three_channel_sheet)
+    }
+  })
+}
+
+test "one claim may name channels both in its fields and in its rows" {
+  mixed = """
+    Channel,start,kwh
+    main,2026-07-14 15:00,1
+    annex,2026-07-14 15:00,0.2
+    kvarh,2026-07-14 15:00,-7
+    main,2026-07-14 15:15,4
+    annex,2026-07-14 15:15,1.5
+    MAIN,2026-07-14 15:15,9
+    main,2026-07-14 15:30,0.5
+    annex,2026-07-14 15:30,0.1
+    ,Total,9.3
+    """
+  solar = solar_file().2.replace("\n", ",main\n").replace("wh,main", "wh,channel")
+  with_server(() => {
+    (grid, ann) = (log_in("grid"), sign_up("ann"))
+    path = short_claim_path(grid, register_channels(grid))
+    reply =
+      send_files(ann, path, [("intervals", "all.csv", mixed), ("intervals.solar", "s.csv", solar)])
+    expect reply.status() == 201 and reply.int_at("reduction_wh") == 8800
+
+    sheet = sheet_of(ann, path)
+    expect sheet.map(row => row[7]) == ["main.line", "2", "5", "8"]
+    expect sheet.map(row => row[11]) == ["annex.line", "3", "6", "9"]
+  })
+}
+
+test "one channel alone is told what the others are missing, and nothing is saved" {
+  with_server(() => {
+    (grid, ann) = (log_in("grid"), sign_up("ann"))
+    path = short_claim_path(grid, register_channels(grid))
+    reply = send_files(ann, path, [main_file()])
+    expect reply.status() == 422 and reply.int_at("channels.size") == 2
+    expect reply.json_at("missing") == "[]" and reply.json_at("doubled") == "[]"
+
+    starts = List<Text>.filled_by(3, i => "2026-07-14T15:{(15 * i).zero_pad(2)}:00-04:00")
+    for i, name in ["annex", "solar"] {
+      entry = json.object().put("name", name).put("missing", starts).put("doubled", List<Text>())
+      expect reply.json_at("channels.{i}") == entry.finish()
+    }
+
+    expect ann.get(path).status() == 404 and count_writes_containing("15:15,4000") == 0
+  })
+}
+
+test "a channel's spare rows don't fill its gap" {
+  annex = "start,wh\n2026-07-14 15:00,200\n" + "2026-07-14 15:15,1500\n".repeat(3)
+  with_server(() => {
+    (grid, ann) = (log_in("grid"), sign_up("ann"))
+    path = short_claim_path(grid, register_channels(grid))
+    files: List<Sent> = [main_file(), ("intervals.annex", "a.csv", annex), solar_file()]
+    reply = send_files(ann, path, files, "2026-07-14 15:00,2026-07-14 15:50")
+    expect reply.status() == 422 and reply.int_at("channels.size") == 1
+    expect reply.text_at("channels.0.name") == "annex"
+    expect reply.json_at("channels.0.missing") == `["2026-07-14T15:30:00-04:00"]`
+    expect reply.int_at("channels.0.doubled.size") == 1
+    expect reply.text_at("channels.0.doubled.0.start") == "2026-07-14T15:15:00-04:00"
+    expect reply.int_at("channels.0.doubled.0.count") == 3
+    expect reply.json_at("channels.0.doubled.0.readings")
+      == `[{"file":2,"name":"a.csv","line":3},{"file":2,"name":"a.csv","line":4}]`
+    expect reply.int_at("outside_event.size") == 1 and reply.int_at("outside_event.0.line") == 2
+  })
+}
+
+test "channels may alternate or follow one another through a fall-back day" {
+  day = helpers.meter_file(helpers.fall_back_day(), _ => 0)
+  times = day.lines()[1..].map(row => row.trim_suffix(",0"))
+  rows = if each(false, true) {
+    times.map(time => "main,{time},3000\nannex,{time},1000\n")
+  } else {
+    times.map(time => "main,{time},3000\n") + times.map(time => "annex,{time},1000\n")
+  }
+
+  with_server(() => {
+    (grid, ann) = (log_in("grid"), sign_up("ann"))
+    mill = register_channels(grid, channel_list([("main", "import"), ("annex", "import")]))
+    path = claim_path(grid, mill, "2026-11-01", "2026-11-02")
+    file = "channel,start,wh\n" + rows.join("")
+    reply = upload(ann, path, [file], "shed,restored\n2026-11-01,2026-11-02")
+    expect reply.status() == 201 and reply.int_at("interval_count") == 100
+    expect reply.int_at("reduction_wh") == 100_000
+  })
+}
+
+test "a file is refused if nothing says which of the facility's channels it's for" {
+  with_server(() => {
+    (grid, ann) = (log_in("grid"), sign_up("ann"))
+    path = short_claim_path(grid, register_channels(grid))
+    reply = send_files(ann, path, [main_file("intervals")])
+    expect reply.status() == 422 and reply.int_at("unreadable.0.line") == 1
+    expect reply.json_at("channels") == "[]"
+    expect send_files(ann, path, [main_file("intervals.Main")]).status() == 400
+  })
+}
+
 // ## Data from before channels
 
 // The data folder of a build that had no channels. It has Ann's facility, whose baseline is always
@@ -603,6 +770,28 @@ test "a claim that was saved before channels keeps its sheet, its files and its 
     expect grid.put(old_mill, details("bo")).status() == 204
     overlapping = claim_path(grid, old_mill, "2026-07-13T15:30", "2026-07-13T16:00")
     expect bo.get("{overlapping}/form").text_at("error") == "already_claimed"
+  })
+}
+
+test "a facility that was saved before channels claims as it did" {
+  with_old_data(grid => {
+    bo = sign_up("bo")
+    expect grid.put(old_mill, details("bo", 5000)).status() == 204
+    path = short_claim_path(grid, old_mill)
+    expect send_files(bo, path, [main_file()]).status() == 400
+
+    doubled = send_files(bo, path, [main_file("intervals"), annex_file("intervals")])
+    expect doubled.status() == 422 and doubled.int_at("doubled.size") == 3
+    expect doubled.json_at("channels") == "[]"
+
+    reply = send_files(bo, path, [main_file("intervals")])
+    expect reply.status() == 201 and reply.int_at("reduction_wh") == 9500
+    expect has_sheet(bo, path, """
+      start,baseline_wh,used_wh,reduction_wh,file,file_name,line
+      2026-07-14T15:00:00-04:00,5000,1000,4000,1,m.csv,2
+      2026-07-14T15:15:00-04:00,5000,4000,1000,1,m.csv,3
+      2026-07-14T15:30:00-04:00,5000,500,4500,1,m.csv,4
+      """)
   })
 }
 
