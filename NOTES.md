@@ -25,6 +25,8 @@ None.
   be entered after it happened, and may overlap another. It starts in the years 1980 to 8999, in UTC.
 - The operator sets a facility's baseline and channels, and a claim uses those that stand when it's
   accepted. `"channels": null` is refused, and putting them in another order counts as a change.
+- A change of channels during an upload gets `facility_changed` even if the claim would have been
+  rejected. Any other change to the facility gets it only if the claim would have been accepted.
 - Any registered facility may claim for any event, with no enrollment and no deadline. An accepted
   claim can't be corrected.
 - A claim waits until its event is over. It's refused whole if any of the event's quarter-hours is

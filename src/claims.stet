@@ -121,8 +121,27 @@ fn submit(
     content_type = request.header("content-type")
     uploads =
       claim_form.receive(content_type, terms.facility.channels, () => out.next_chunk(request))
+
+    // Even a rejection would mislead, if it listed faults in channels that have since been changed.
+    if has_new_channels(caller, facility, event, terms) { fail facility_changed() }
     deliver(edit out, decide(caller, facility, event, terms, uploads, request))
   }) else fail error.new(429, "You have too many uploads under way.", code: "busy")
+}
+
+fn has_new_channels(caller: SignedIn<Text>, facility_id: Str, event_id: Str, terms: Terms) -> Bool {
+  // If the caller may no longer claim, `keep` tells them why.
+  current = terms_for(database.state(), caller, facility_id, event_id, Clock.now()) catch _ {
+    return false
+  }
+
+  current.facility.channels != terms.facility.channels
+}
+
+fn facility_changed() -> error.Error {
+  error.conflict(
+    "The facility was changed during the upload, so send it again.",
+    code: "facility_changed",
+  )
 }
 
 // Sends a JSON response, and waits while the client reads a long one.
@@ -217,10 +236,7 @@ fn keep(caller: SignedIn<Text>, facility_id: Str, event_id: Str, approved: Appro
     (state, tx, stored) => {
       // Much can change during a slow upload, so everything is checked again.
       if terms_for(state, caller, facility_id, event_id, tx.now) != approved.terms {
-        fail error.conflict(
-          "The facility was changed during the upload, so send it again.",
-          code: "facility_changed",
-        )
+        fail facility_changed()
       }
 
       manager = tx.members.get(tx.user_id) else panic("the caller is a member")

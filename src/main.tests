@@ -9,8 +9,8 @@ import tasks
 import server/access_test { Customer }
 import server/request_search
 import server/scenarios {
-  Reply, TestClient, anonymous, as_user, count_files_containing, count_writes_containing, kill,
-  set_disk_fault, start, wait,
+  Reply, TestClient, anonymous, as_user, becomes_true, count_files_containing,
+  count_writes_containing, kill, set_disk_fault, start, wait,
 }
 import server/two_worlds
 import ./helpers
@@ -833,6 +833,65 @@ test "a slow upload isn't settled on terms that have changed meanwhile" {
 
     expect replies[0].status() == status and replies[1].status() == 204
     expect grid.get(path).status() == 404 and count_files_containing("Chiller") == 0
+  })
+}
+
+test "a change of channels during an upload is reported, whatever the verdict would have been" {
+  channels = each(
+    "[]",
+    channel_list([("main", "import")]),
+    channel_list([("annex", "import"), ("main", "import"), ("solar", "export")]),
+    channel_list([("main", "import"), ("annex", "export"), ("solar", "export")]),
+  )
+  files = [main_file(), annex_file(), solar_file()]
+  sent = each(1, 3)
+  with_server(() => {
+    (grid, ann) = (log_in("grid"), sign_up("ann"))
+    mill = register_channels(grid)
+    path = short_claim_path(grid, mill)
+    replies = tasks.map_index(2, i => {
+      if i == 0 {
+        return send_files(ann.with_slow_body(20s), path, files[..sent])
+      }
+
+      wait(10s)
+      grid.put(mill, with_channels(details("ann", 5000), channels))
+    })
+
+    expect replies[0].status() == 409 and replies[0].text_at("error") == "facility_changed"
+    expect replies[1].status() == 204 and ann.get(path).status() == 404
+  })
+}
+
+test "a change of channels is noticed even while the claim's files are being written" {
+  with_server(() => {
+    (grid, ann) = (log_in("grid"), sign_up("ann"))
+    mill = register_channels(grid)
+    path = short_claim_path(grid, mill)
+    set_disk_fault(:slow(2s))
+    replies = tasks.map_index(2, i => {
+      if i == 0 { return send_files(ann.with_timeout(5m), path) }
+      expect becomes_true(1m, () => count_writes_containing("15:15,4000") > 0)
+      grid.put(mill, with_channels(details("ann", 5000), "[]"))
+    })
+
+    expect replies[0].text_at("error") == "facility_changed" and replies[1].status() == 204
+  })
+}
+
+test "an update that changes nothing doesn't disturb an upload" {
+  update = each(details("ann", 5000), with_channels(details("ann", 5000), three_channels()))
+  with_server(() => {
+    (grid, ann) = (log_in("grid"), sign_up("ann"))
+    mill = register_channels(grid)
+    path = short_claim_path(grid, mill)
+    statuses = tasks.map_index(2, i => {
+      if i == 0 { return send_files(ann.with_slow_body(20s), path).status() }
+      wait(10s)
+      grid.put(mill, update).status()
+    })
+
+    expect statuses == [201, 204]
   })
 }
 
