@@ -106,7 +106,7 @@ fn blank_form(terms: Terms) -> BlankForm {
 }
 
 // Each upload is held in memory until it's decided, and then its reply is until it's been read. A
-// rejection can take over 10 MB, and the library doesn't limit how many of those wait.
+// rejection can take nearly 50 MB, and the library doesn't limit how many of those wait.
 const uploads_per_member = slots.Limit { name: "uploads", max_per_key: 4 }
 
 fn submit(
@@ -191,7 +191,7 @@ fn decide(
 
   match verdict {
     :accepted(settled) => keep(caller, facility_id, event_id, Approved { terms, uploads, settled })
-    :rejected(rejection) => http.json(422, json.encode(rejection))
+    :rejected(rejection) => http.json(422, request.compute(() => json.encode(rejection)))
   }
 }
 
@@ -214,7 +214,7 @@ fn Approved.to_claim(self, now: Moment, manager: Str, stored: [attachments.File]
     accepted_at: now,
     submitted_by: manager,
     time_zone: @terms.facility.time_zone,
-    settlement: @settled,
+    settlement: Frozen.of(@settled),
     files: List.filled_by(@uploads.size, i => KeptFile {
       kind: @uploads[i].kind,
       name: @uploads[i].name,

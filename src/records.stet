@@ -66,11 +66,11 @@ fn list(caller: SignedIn<Text>, request: Request, facility: Str, wanted: Wanted)
   })
 }
 
-fn download_sheet(caller: SignedIn<Text>, facility: Str, event: Str) -> Response {
-  sheets.download(
-    "settlement-{event}.csv",
-    sheet.of(find(database.state(), caller, facility, event)),
-  )
+fn download_sheet(caller: SignedIn<Text>, request: Request, facility: Str, event: Str) -> Response {
+  accepted = find(database.state(), caller, facility, event)
+
+  // With 12 channels and long file names, writing it can take most of a request's usual CPU time.
+  sheets.download("settlement-{event}.csv", request.compute(() => sheet.of(accepted)))
 }
 
 type FileNumber = Int where it >= 1

@@ -39,7 +39,7 @@ pub data Claim {
   accepted_at: Moment,
   submitted_by: Text,
   time_zone: ZoneName,
-  settlement: Settlement,
+  settlement: Frozen<Settlement>,  // so that looking up a claim doesn't copy its readings
   files: List<KeptFile>,
 }
 

@@ -21,7 +21,7 @@ fn claim_during(facility_id: Str, span: Span, file: Int = 1) -> Private<Claim> {
     accepted_at: Moment.epoch(),
     submitted_by: "ann",
     time_zone: "UTC",
-    settlement: settled,
+    settlement: Frozen.of(settled),
     files: Kind.all.map(kind => KeptFile { kind, name: "a.csv", stored: attachments.fake_file() }),
   })
 }

@@ -1,7 +1,8 @@
 // Sends the largest claims that the limits allow to the built server, over real sockets and onto a
 // real disk. It runs in an empty folder, with the program's path in PROGRAM and its address in URL.
+import csv
 import exec
-import json
+import json { Json }
 import multipart { Part }
 import settings
 import time
@@ -49,10 +50,16 @@ fn moment_of(interval: Int) -> Text {
   time.format((time.parse(event_start) else panic("that's a time")) + 15m * interval)
 }
 
+data Channel is Json { name: Text, direction: Text }
+
 // Registers a facility and calls the longest event, and returns the path of their claim.
-fn set_up(grid: web.Client) -> Url {
+fn set_up(grid: web.Client, channels: [Channel]) -> Url {
   named = json.object().put("name", "Big").put("time_zone", "America/New_York")
-  facility = (copy named).put("manager", "ann").put("baseline_wh", List.filled(96, 1000)).finish()
+  facility = (copy named)
+    .put("manager", "ann")
+    .put("baseline_wh", List.filled(96, 1000))
+    .put("channels", channels)
+    .finish()
   event = named.put("start", moment_of(0)).put("end", moment_of(interval_count)).finish()
   facility_id = post(grid, "/facilities", facility).at("id").text()
   "/facilities/{facility_id}/claims/{post(grid, "/events", event).at("id").text()}"
@@ -60,8 +67,17 @@ fn set_up(grid: web.Client) -> Url {
 
 fn upload(manager: web.Client, path: Url, interval_files: [List<u8>], log: Str) -> web.Response {
   parts = interval_files.map(file => Part.file("intervals", "Zähler \"1\".csv", "text/csv", file))
+  send_form(manager, path, parts, log)
+}
+
+fn send_form(manager: web.Client, path: Url, parts: [Part], log: Str) -> web.Response {
   form = multipart.encode(parts + [:file("log", "log.csv", "text/csv", log)])
-  call = web.Request { method: "POST", body: :bytes(form.content_type, form.body) }
+  call = web.Request {
+    method: "POST",
+    body: :bytes(form.content_type, form.body),
+    max_body: 64 << 20,
+  }
+
   began = Clock.monotonic()
   :response(response) = manager.send(path, call) else panic("there was no response")
   Log.line("{form.body.size} bytes got {response.status} in {Clock.monotonic() - began}")
@@ -95,10 +111,63 @@ fn largest_good_files() -> List<List<u8>> {
   files.map(file => filled(file, "2025-01-01 00:00,5\n", 33_400).into_bytes())
 }
 
+// Eleven imports and an export, with the longest names.
+fn most_channels() -> List<Channel> {
+  List.filled_by(12, i => Channel {
+    name: i.zero_pad(32),
+    direction: if i < 11 { "import" } else { "export" },
+  })
+}
+
+// Its quotes and commas take the most work to write, both in JSON and on the sheet.
+fn awkward_name() -> Text { "\"\",=\"".repeat(51) }
+
+fn try_doubled_channels(manager: web.Client, path: Url) {
+  rows = List<Text>.filled_by(interval_count, i => "{moment_of(i)},1\n").join("")
+  (file, name) = ("start,wh\n" + rows.repeat(16), awkward_name())
+  fields: List<Text> = most_channels().map(channel => "intervals.{channel.name}")
+  parts = fields.map(field => Part.file(field, name, "text/csv", file))
+  outside = filled("shed,restored\n", "2025001,2025001\n", 1 << 20)
+  rejection = send_form(manager, path, parts, outside).json()
+  ensure(rejection.at("channels").items().count() == 12, "every channel is at fault")
+  for channel in rejection.at("channels").items() {
+    ensure(channel.at("doubled").items().count() == interval_count, "each of its faults is listed")
+  }
+}
+
+// Deals every channel's readings to as many files as a form can have, and pads them with rows that
+// are ignored.
+fn claim_most_channels(manager: web.Client, path: Url, log: Str) {
+  var files = List<Text>.filled(499, "channel,start,wh\n")
+  for i in 0..interval_count {
+    for at, channel in most_channels() {
+      files[(12 * i + at) % 499].add("{channel.name},{moment_of(i)},30\n")
+    }
+  }
+
+  (padded, name) = (files.map(file => filled(file, "kvarh,,\n", 32_900)), awkward_name())
+  parts = padded.map(file => Part.file("intervals", name, "text/csv", file))
+  ensure(send_form(manager, path, parts, log).status == 201, "12 channels are accepted")
+}
+
+fn check_most_channels(grid: web.Client, path: Url) {
+  ensure(grid.get(path).json().at("reduction_wh").int() == 700 * interval_count, "they add up")
+  rows =
+    csv.rows(grid.request("{path}/settlement.csv", web.Request { max_body: 64 << 20 }).text(), ',')
+  ensure(rows.size == 1 + interval_count, "their sheet has every interval")
+  for i, row in rows[1..] {
+    ensure(row.size == 4 + 4 * 12, "it has every channel")
+    for at in 0..12 {
+      (file, line) = ((12 * i + at) % 499 + 1, (12 * i + at) / 499 + 2)
+      ensure(row[5 + 4 * at] == "{file}" and row[7 + 4 * at] == "{line}", "each reading is traced")
+    }
+  }
+}
+
 fn main() {
   var server = start()
   (grid, ann) = (sign_in("/login", "grid"), sign_in("/join", "ann"))
-  path = set_up(grid)
+  path = set_up(grid, [])
   ensure(
     ann.get("{path}/form").json().at("intervals").items().count() == interval_count,
     "it opens",
@@ -109,12 +178,17 @@ fn main() {
   files = largest_good_files()
   ensure(upload(ann, path, files, log).status == 201, "the claim is accepted")
 
-  // The claim is really on the disk.
+  channels_path = set_up(grid, most_channels())
+  try_doubled_channels(ann, channels_path)
+  claim_most_channels(ann, channels_path, log)
+
+  // The claims are really on the disk.
   _ = exec.stop(server, :kill, 0s)
   server = start()
   ensure(grid.get(path).json().at("reduction_wh").int() == 600 * interval_count, "it adds up")
   ensure(grid.get("{path}/files/499").body == files[498], "a file comes back as it was sent")
   sheet = grid.get("{path}/settlement.csv")
   ensure(sheet.text().lines().size == 1 + interval_count, "the sheet has every interval")
+  check_most_channels(grid, channels_path)
   ensure(exec.stop(server, :term, 10s) is :exited(0), "the server stops cleanly")
 }
