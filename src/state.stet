@@ -159,5 +159,16 @@ pub State is saved_state.Stored {
 
     kept_files = tx.keeps_rule("a reading is from its claim's interval file", readings_have_files)
     proved require kept_files
+
+    claims_have_channels = claims.all_changes(before.claims, ((facility_id, _), _, stored) => {
+      row = stored else return true
+      reader = private_rows.read_as(row.owner)
+      accepted = row.read(reader) else return false
+      facility = facilities.get(facility_id) else return false
+      facility.read(reader)?.channels == accepted.settlement.channels
+    })
+
+    kept_channels = tx.keeps_rule("a new claim has its facility's channels", claims_have_channels)
+    proved require kept_channels
   }
 }

@@ -1,21 +1,30 @@
 // These tests break each rule in `State.rules` on purpose. The routes never do, so nothing else
 // would notice if a rule were weakened or removed.
+import ./helpers { main_annex_solar }
 import ./settlement { Reading, WattHours }
 
 fn event_during(first: Int, end: Int) -> Event {
   Event { name: "Peak", time_zone: "UTC", span: Span { first, end } }
 }
 
-// Its last reading points to `file`. File 1 is an interval file, and file 2 is the log.
-fn claim_during(facility_id: Str, span: Span, file: Int = 1) -> Private<Claim> {
-  readings = List.filled_by(span.size(), i => Reading {
-    quarter_hour: span.first + i,
+// Its last channel's last reading points to `file`. File 1 is an interval file, and file 2 is the
+// log.
+fn claim_during(
+  facility_id: Str,
+  span: Span,
+  file: Int = 1,
+  channels: Channels = [],
+) -> Private<Claim> {
+  count = span.size() * channel_count(channels)
+  readings = List.filled_by(count, i => Reading {
+    quarter_hour: span.first + i % span.size(),
     amount_wh: 1,
-    file: if i == span.size() - 1 { file } else { 1 },
+    file: if i == count - 1 { file } else { 1 },
     line: i + 2,
+    channel: i / span.size(),
   })
 
-  outcome = settlement.settle(span, List<WattHours>.filled(span.size(), 5), [], readings, [])
+  outcome = settlement.settle(span, List<WattHours>.filled(span.size(), 5), channels, readings, [])
   :accepted(settled) = outcome else panic("it's complete")
   Private(facility_id, Claim {
     accepted_at: Moment.epoch(),
@@ -30,12 +39,22 @@ fn claim_for(facility_id: Str, quarter_hour: QuarterHour) -> Private<Claim> {
   claim_during(facility_id, Span { first: quarter_hour, end: quarter_hour + 1 })
 }
 
+fn mill_with(channels: Channels) -> Private<Facility> {
+  Private("mill", Facility {
+    name: "Mill",
+    time_zone: "UTC",
+    baseline_wh: List.filled(96, 5),
+    channels,
+  })
+}
+
 // Ann manages the mill, which has a claim for quarter-hour 3.
 fn state_with_claim() -> State {
   var state = State {}
   state.events.put("peak", event_during(3, 4))
   state.events.put("later", event_during(4, 5))
   state.events.put("evening", event_during(10, 14))
+  state.facilities.put("mill", mill_with([]))
   state.managers.put("mill", "ann")
   state.claims.put(("mill", "peak"), claim_for("mill", 3))
   state
@@ -116,7 +135,24 @@ test "a claim has just its event's quarter-hours" {
 }
 
 test "a reading is from its claim's interval file" {
-  added = claim_during("mill", Span { first: 10, end: 14 }, file: each(-1, 0, 2, 3))
+  channels: Channels = if each(false, true) { main_annex_solar } else { [] }
+  added = claim_during("mill", Span { first: 10, end: 14 }, each(-1, 0, 2, 3), channels)
   expect rule_broken_by("ann", 0, state => state.claims.insert(("mill", "evening"), added))
     == "a reading is from its claim's interval file"
+}
+
+test "a new claim has its facility's channels" {
+  (registered, settled_on) =
+    (copy main_annex_solar[..each(0..=3)], copy main_annex_solar[..each(0..=3)])
+  added = claim_during("mill", Span { first: 10, end: 14 }, channels: settled_on)
+  broken = rule_broken_by("ann", 2, state => {
+    state.facilities.put("mill", mill_with(registered))
+    state.claims.insert(("mill", "evening"), added)
+  })
+
+  if registered == settled_on {
+    expect broken is none
+  } else {
+    expect broken == "a new claim has its facility's channels"
+  }
 }
