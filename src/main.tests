@@ -1061,12 +1061,24 @@ table Called | first: Int | end: Int {
   late       | 98         | 100
 }
 
+type Meter = unregistered | single | with_solar | solar_first
+
+fn Meter.channels(self) -> List<(Str, Str)> {
+  match self {
+    :unregistered => []
+    :single => [("main", "import")]
+    :with_solar => [("main", "import"), ("annex", "import"), ("solar", "export")]
+    :solar_first => [("solar", "export"), ("main", "import")]
+  }
+}
+
 type Flaw = row_dropped | row_doubled | late_restore
 
 type Action =
   | claim_well(Site, Called, u8)
   | claim_badly(Site, Called, Flaw)
   | set_baseline(Site, u8)
+  | set_channels(Site, Meter)
   | hand_over(Site)
   | withdraw(Called)
   | crash
@@ -1076,7 +1088,13 @@ type Actions = List<Action> where it.size <= 12
 data ModelClaim { called: Called, sheet: List<Text>, reduction_wh: Int, file: Text }
 
 // `manager` is 0 for Ann and 1 for Bo.
-data ModelSite { path: Text, manager: Size, slope: Int = 0, claims: List<ModelClaim> = [] }
+data ModelSite {
+  path: Text,
+  manager: Size,
+  slope: Int = 0,
+  meter: Meter = :unregistered,
+  claims: List<ModelClaim> = [],
+}
 
 // The model tells the time by itself, so that it shares no mistake with the server.
 fn clock_position(position: Int) -> Int {
@@ -1095,14 +1113,26 @@ fn ModelSite.details(self) -> Text {
 }
 
 fn ModelSite.settle(self, called: Called, seed: Int) -> ModelClaim {
-  var model = ModelClaim { called, sheet: [], reduction_wh: 0, file: "start,wh\n" }
+  var model = ModelClaim { called, sheet: [], reduction_wh: 0, file: "channel,start,wh\n" }
   for position in called.first..called.end {
     baseline_wh = 1000 + @slope * clock_position(position)
-    used_wh = (seed + 1) * position * 97 % 2000
+    var used_wh = 0, traces = ""
+    if @meter is :unregistered {
+      used_wh = (seed + 1) * position * 97 % 2000
+      traces = ",1,meter.csv,{model.file.count("\n") + 1}"
+      model.file.add("ignored,{written(position)},{used_wh}\n")
+    }
+
+    for at, (name, direction) in @meter.channels() {
+      amount_wh = (seed + 1 + 7 * at) * position * 97 % 2000
+      if direction == "import" { used_wh += amount_wh } else { used_wh -= amount_wh }
+      traces.add(",{amount_wh},1,meter.csv,{model.file.count("\n") + 1}")
+      model.file.add("{name},{written(position)},{amount_wh}\n")
+    }
+
+    if used_wh < 0 { used_wh = 0 }
     saved_wh = if used_wh < baseline_wh { baseline_wh - used_wh } else { 0 }
-    line = model.sheet.size + 2
-    model.file.add("{written(position)},{used_wh}\n")
-    model.sheet.push("{written(position)},{baseline_wh},{used_wh},{saved_wh},1,meter.csv,{line}")
+    model.sheet.push("{written(position)},{baseline_wh},{used_wh},{saved_wh}{traces}")
     model.reduction_wh += saved_wh
   }
 
@@ -1122,7 +1152,7 @@ fn ModelSite.try_claim(
   row = model.file.lines()[1]
   files: List<Text> = match flaw {
     some(:row_dropped) => [model.file.replace(row, "")]
-    some(:row_doubled) => [model.file, "start,wh\n{row}"]
+    some(:row_doubled) => [model.file, "channel,start,wh\n{row}"]
     _ => [model.file]
   }
 
@@ -1193,6 +1223,12 @@ fn check_against_model(actions: [Action]) {
           site.slope = Int(slope)
           expect grid.put(site.path, site.details()).status() == 204
         }
+        :set_channels(at, meter) => {
+          edit site = sites[Int(at)]
+          site.meter = meter
+          update = with_channels(site.details(), channel_list(meter.channels()))
+          expect grid.put(site.path, update).status() == 204
+        }
         :hand_over(at) => {
           edit site = sites[Int(at)]
           site.manager = 1 - site.manager
@@ -1233,6 +1269,23 @@ test "two facilities that claim for the same events keep their own records" {
     :hand_over(:mill),
     :crash,
     :claim_well(:mill, :late, 5),
+  ])
+}
+
+test "each claim keeps the channels that its facility had at the time" {
+  check_against_model([
+    :claim_well(:mill, :late, 1),
+    :set_channels(:mill, :with_solar),
+    :set_baseline(:mill, 9),
+    :claim_badly(:mill, :night, :row_dropped),
+    :claim_well(:mill, :night, 2),
+    :claim_well(:dairy, :night, 3),
+    :set_channels(:mill, :solar_first),
+    :hand_over(:mill),
+    :claim_badly(:mill, :repeat, :row_doubled),
+    :claim_well(:mill, :repeat, 4),
+    :set_channels(:mill, :unregistered),
+    :crash,
   ])
 }
 
