@@ -8,7 +8,7 @@ import server/rules
 import server/slots
 import server/verbs { Verbs }
 import ./access
-import ./assessment
+import ./assessment { Rejection }
 import ./baseline
 import ./channels { Channels }
 import ./claim_form { Upload }
@@ -175,11 +175,9 @@ fn decide(
       and approved.settled == settled
   }
 
-  claim if succeeds {
-    match expected {
-      :accepted(_) => keep returned _
-      :rejected(rejection) => identical(result, http.json(422, json.encode(rejection)))
-    }
+  claim if succeeds and expected is :accepted(_) { keep returned _ }
+  claim if succeeds and expected is :rejected(rejection) {
+    identical(result, http.json(422, json.encode(rejection)))
   }
 
   verdict = request.compute(() => {
@@ -191,8 +189,14 @@ fn decide(
 
   match verdict {
     :accepted(settled) => keep(caller, facility_id, event_id, Approved { terms, uploads, settled })
-    :rejected(rejection) => http.json(422, request.compute(() => json.encode(rejection)))
+    :rejected(rejection) => reject(rejection, request)
   }
+}
+
+fn reject(rejection: Rejection, request: Request) -> Response {
+  claim if succeeds { identical(result, http.json(422, json.encode(rejection))) }
+
+  http.json(422, request.compute(() => json.encode(rejection)))
 }
 
 // A claim that's ready to be saved. The store's rules are proved from its claims.

@@ -69,6 +69,10 @@ pub fn find_faults(event: Span, channels: Channels, readings: [Reading], log: [P
 
   var at_fault = List<ChannelFaults>()
   for channel in 0..channel_count(channels) {
+    invariant every earlier in 0..channel {
+      at_fault.any(listed => listed.channel == earlier) == not is_covered(event, readings, earlier)
+    }
+
     found = check_channel(event, readings, channel)
     if not found.missing.is_empty() or not found.doubled.is_empty() { at_fault.push(found) }
   }
@@ -92,6 +96,8 @@ fn check_channel(event: Span, readings: [Reading], channel: Size) -> ChannelFaul
   }
 
   claim is_rising(result.missing) and is_rising(result.doubled)
+  claim (result.missing.is_empty() and result.doubled.is_empty())
+    == is_covered(event, readings, channel)
 
   counts = count_readings(event, readings, channel)
   var missing = List<QuarterHour>(), doubled = List<QuarterHour>()
