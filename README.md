@@ -12,7 +12,8 @@ doubled, or accepts the claim and keeps its files and settlement sheet for the a
 
 Those settings create the grid operator's account. It listens on `HOST` (127.0.0.1) and `PORT`
 (8080), and saves everything in the folder `DATA` (data/). The largest upload takes about 200 MB of
-memory, and if too many come at once, some get 500 and have to be sent again. In another terminal:
+memory, and if too many come at once, some get 500 and have to be sent again. Data from before
+channels opens as it is, but going back to that build takes a backup. In another terminal:
 
 ```sh
 api=http://127.0.0.1:8080
@@ -49,19 +50,20 @@ auditor or the operator. A list has `items` and `next`, and takes `?limit=` and 
 | `POST /events` | Operator | Takes `name`, `time_zone`, `start` and `end` |
 | `DELETE /events/:event` | Operator | Withdraws an event that has no claims |
 | `GET /events`, `/events/:event` | Any member | |
-| `POST /facilities`, `PUT /facilities/:facility` | Operator | Takes `name`, `time_zone`, `manager` and `baseline_wh`, which has 96 amounts for 00:00 to 23:45 |
+| `POST /facilities`, `PUT /facilities/:facility` | Operator | Takes `name`, `time_zone`, `manager`, `baseline_wh`, which has 96 amounts for 00:00 to 23:45, and optionally `channels` |
 | `GET /facilities`, `/facilities/:facility` | Reader | |
-| `GET CLAIM/form` | Manager | The quarter-hours to cover, and their baselines |
+| `GET CLAIM/form` | Manager | The channels and quarter-hours to cover, and their baselines |
 | `POST CLAIM` | Manager | The claim form, as multipart/form-data |
 | `GET CLAIM`, `/facilities/:facility/claims` | Reader | The reduction, and each file's number, size and SHA-256 |
-| `GET CLAIM/settlement.csv` | Reader | A row for each quarter-hour, with the file and line of its reading |
+| `GET CLAIM/settlement.csv` | Reader | A row for each quarter-hour, with the file and line of each reading |
 | `GET CLAIM/files/:file` | Reader | An original file, by its number |
 
 ## The claim form
 
-It has any number of files called `intervals` and one called `log`: at most 500 files and 16 MiB in
-all, of which the log may have 1 MiB. They're comma-separated, with a header, and other columns are
-ignored. Times are ISO 8601, and are on the facility's clock unless they have a UTC offset.
+It has any number of files called `intervals` or `intervals.NAME`, and one called `log`: at most 500
+files and 16 MiB in all, of which the log may have 1 MiB. They're comma-separated, with a header, and
+other columns are ignored. Times are ISO 8601, and are on the facility's clock unless they have a UTC
+offset.
 
 - **An interval file** has `start`, which is when the quarter-hour began, and either `wh` or `kwh`.
 - **The log** has `shed` and `restored`.
@@ -74,9 +76,33 @@ An accepted claim gets 201. A rejected one gets 422, with these lists:
 | `missing` | The start of each quarter-hour that has no reading |
 | `doubled` | Each one that has several, with their `count`, and the file and line of the first ten |
 | `outside_event` | Each period in the log that isn't within the event |
+| `channels` | The `name`, `missing` and `doubled` of each channel at fault, in registered order. A doubled entry shows two readings. If the facility has channels, the rejection's own `missing` and `doubled` are empty |
 
 A 409 is `event_not_over`, `already_claimed`, or `facility_changed` if the operator edited the
 facility during the upload. If an upload gets no reply, it's safe to send it again.
+
+## Channels
+
+A facility may have up to 12 `channels`, such as `{"name": "main", "direction": "import"}`. A
+direction is `import` or `export`, and a list that isn't empty needs an import. A name is 1 to 32
+ASCII letters, digits, hyphens or underscores, and doesn't begin with a hyphen. Names are compared
+exactly, and none may repeat. An update that leaves `channels` out keeps them, and `[]` removes them.
+
+Each channel needs exactly one reading in each quarter-hour. A claim may mix two ways of naming it:
+- **A file in `intervals.NAME`** is all that channel's, whatever any `channel` column says. A NAME that
+  the facility doesn't have gets 400.
+- **A file in `intervals`** needs a `channel` column. A row that names none of the facility's channels
+  is ignored. Channels may alternate or follow one another, even through a repeated hour.
+
+An export's amounts are written as an import's, never negative. A quarter-hour's use is its imports
+less its exports, or zero if that's negative, so power that's sold earns nothing.
+
+The sheet's columns are `start`, `baseline_wh`, `used_wh` and `reduction_wh`, and then for each channel
+`NAME.import_wh` or `NAME.export_wh`, `NAME.file`, `NAME.file_name` and `NAME.line`. It keeps the
+channels that the facility had when the claim was accepted.
+
+A facility with no channels is settled as one import. Any `channel` column is ignored, and its sheet's
+last columns are just `file`, `file_name` and `line`.
 
 ## Limits
 
@@ -93,12 +119,15 @@ facility during the upload. If an upload gets no reply, it's safe to send it aga
 
 **The verdict is proved** for any uploaded files, starting from the readings and periods that each is
 parsed into (src/assessment.stet, src/settlement.stet):
-- A claim is accepted exactly when every file can be read, each quarter-hour of the event has one
-  reading across all the files, and every period lies within the event.
-- A rejection names every unreadable file. If there's none, it lists every missing quarter-hour,
-  every doubled one with its count, and every period outside the event, in order and with no others.
-- Each quarter-hour earns its baseline less its reading, or zero if that's negative. The reduction is
-  their sum, and never exceeds the baseline's total.
+- A claim is accepted exactly when every file can be read, each of the facility's channels has one
+  reading in each quarter-hour of the event across all the files, and every period lies within the
+  event.
+- A rejection names every unreadable file. If there's none, it lists every missing quarter-hour and
+  every doubled one with its count, for each channel at fault, and every period outside the event, in
+  order and with no others.
+- A quarter-hour's use is its imports less its exports, and it earns its baseline less its use. Either
+  is zero if that's negative. The reduction is their sum.
+- No quarter-hour earns less than zero or more than its baseline, however much was exported.
 - That baseline is the amount for the time on the facility's clock, given the zone's UTC offset, in
   the years 3 to 9983. No event can be called outside those. The blank form shows the same amounts.
 - That rejection is handed on to be sent as the 422, and that settlement is handed on to be saved.
@@ -107,12 +136,14 @@ parsed into (src/assessment.stet, src/settlement.stet):
 every save too (src/state.stet):
 - An accepted claim's record is never changed or removed, and nor is its event.
 - A claim is saved with each of its event's quarter-hours once, and no others.
+- It's saved with the channels that its facility then has, and as many readings in each quarter-hour.
 - Each of its readings points to one of its own interval files.
 
 **Access is proved,** taking sign-in and the store on trust (src/access.stet, src/claims.stet):
-- A facility's name, time zone and baseline, and the contents of its claims, are opened only for its
-  manager, an auditor or the operator, and none of them is refused access. Otherwise only the store's
-  rules and its index look inside. Hiding who manages it, and what it has claimed for, is only tested.
+- A facility's name, time zone, baseline and channels, and the contents of its claims, are opened only
+  for its manager, an auditor or the operator, and none of them is refused access. Otherwise only the
+  store's rules and its index look inside. Hiding who manages it, and what it has claimed for, is only
+  tested.
 - The lookups behind the form, an upload, and a claim's summary, sheet and files give anyone else
   the same 404, whether or not the facility or the claim exists.
 - The check that lets a claim in passes just for the manager, once the event is over, if no earlier
@@ -128,12 +159,15 @@ manager adds a claim, and only the operator changes events and facilities.
 **Only tested:**
 - Who has which role.
 - Taking the files out of the form, and parsing them so that no row or period is dropped or misread.
+  That includes which channel a field or a row names.
+- Which lists of channels can be registered, and that an update keeps them.
+- That data from before channels opens, and gives the same sheets.
 - Reading and writing local times, including days of 92 and 100 quarter-hours and the repeated hour.
 - The files and lines that a rejection gives for a doubled quarter-hour, and writing the summaries
   and the sheet.
 - That the settlement and the files are what's saved and sent back, and that they're kept whole
   through races, crashes and disk faults.
-- Sequences of claims, new baselines, new managers and withdrawals, against a plain model.
+- Sequences of claims, new baselines, new channels, new managers and withdrawals, against a plain model.
 - That no reply, list or count tells another manager of a facility or its claims. How long a reply
   takes isn't covered.
-- The largest claims, which test/run.stet sends to the built server.
+- The largest claims, with no channels and with 12, which test/run.stet sends to the built server.
