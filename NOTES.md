@@ -1,7 +1,10 @@
 # Notes
 
 ## Open questions
-None.
+1. Should every member see an event's whole totals? The ticket on an event's claims doesn't say whose
+   claims a caller is shown. Showing them all would break rule 7, since anyone may sign up, and even a
+   total gives a claim away when it changes. So a manager's totals and list have only their own
+   facilities, and can be less than the operator's.
 
 ## Rules that must always hold
 1. A claim is accepted only if, across all its files, each of the facility's channels has exactly one
@@ -18,7 +21,11 @@ None.
 6. A saved claim has just its event's quarter-hours. Its sheet traces every channel's reading to one
    of the claim's own interval files, and no later change of channels alters it.
 7. Only a facility's manager can claim for it. Only they, the operator and the auditors can see it
-   and its claims, and only the operator can set its baseline or call an event.
+   and its claims, even in an event's totals, and only the operator can set its baseline or call an
+   event.
+8. An event's `claim_count` and `reduction_wh` are exactly the count and the sum of the list that I get
+   for it, across all the pages. Each listed reduction is the one on that claim's sheet, whatever has
+   since changed about the facility.
 
 ## Other rules
 - An event starts and ends on quarter-hours, has at most 3,000 of them, and can't be edited. It may
@@ -52,6 +59,11 @@ None.
 - The log needs at least one period. A period may touch the event's edges, overlap another or have
   no length, and the log doesn't affect the reduction.
 - A facility has one manager. A new one sees its earlier claims, and the old one no longer does.
+- An event's totals and list have every claim for the operator and the auditors. For anyone else they
+  have those of the facilities that they manage now, whoever submitted them, so a member with none
+  gets zeros and an empty list.
+- A claim counts only for the event that it was sent for, even if it earned nothing. An event's
+  `reduction_wh` is an exact JSON number, even past 64 bits.
 - Anyone may sign up, but sees only the events until the operator gives them a facility or makes
   them an auditor. Accounts can't be deleted.
 - A member may have four uploads under way, each until its reply has been read. One that's silent for
