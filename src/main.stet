@@ -15,6 +15,7 @@ import server/slots
 import ./access
 import ./accounts
 import ./claims
+import ./event_claims
 import ./events
 import ./facilities
 import ./records
@@ -42,6 +43,7 @@ claim before http.Stream.send_with() inside slots.try_run, attachments.send { tr
 fn add_routes(edit router: http.Router<Text>) {
   accounts.add_routes(edit router)
   events.add_routes(edit router)
+  event_claims.add_routes(edit router)
   facilities.add_routes(edit router)
   claims.add_routes(edit router)
   records.add_routes(edit router)

@@ -402,9 +402,9 @@ test "the operator can withdraw an event until it has a claim" {
   })
 }
 
-fn event_of(path: Str) -> Text {
-  "/events/{path.cut_last('/').1 else panic("it's a claim's path")}"
-}
+fn event_of(path: Str) -> Text { "/events/{id_of(path)}" }
+
+fn id_of(path: Str) -> Str { path.cut_last('/').1 else panic("it's a path") }
 
 // ## Records
 
@@ -732,6 +732,185 @@ test "a file is refused if nothing says which of the facility's channels it's fo
   })
 }
 
+// ## An event's claims
+
+// Ann manages the three facilities, and Cy is an auditor. The others are paths.
+data HeatWave {
+  grid: TestClient,
+  ann: TestClient,
+  cy: TestClient,
+  mill: Text,
+  plant: Text,
+  shop: Text,
+  heat: Text,
+}
+
+fn named(name: Str, manager: Str = "ann", baseline_wh: Int = 5000) -> Text {
+  details(manager, baseline_wh).replace("{manager}'s mill", name)
+}
+
+// Calls an event on 14 July, and returns its path.
+fn july_event(grid: TestClient, from: Str, to: Str) -> Text {
+  "/events/{call_event(grid, "2026-07-14T{from}", "2026-07-14T{to}").text_at("id")}"
+}
+
+fn heat_wave() -> HeatWave {
+  (grid, ann, cy) = (log_in("grid"), sign_up("ann"), sign_up("cy"))
+  expect grid.put("/auditors/cy", "").status() == 204
+  channels = channel_list([("main", "import"), ("solar", "export")])
+  facilities = [named("Mill"), with_channels(named("Plant"), channels), named("Shop")]
+  paths = facilities.map(body => "/facilities/{grid.post("/facilities", body).text_at("id")}")
+  heat = july_event(grid, "15:00", "15:45")
+  HeatWave { grid, ann, cy, mill: paths[0], plant: paths[1], shop: paths[2], heat }
+}
+
+fn claim_of(facility: Str, event: Str) -> Text { "{facility}/claims/{id_of(event)}" }
+
+fn claim_plainly(client: TestClient, path: Str, amounts: [Int]) -> Reply {
+  send_files(client, path, [("intervals", "m.csv", afternoon_file(amounts))])
+}
+
+// They're sent in the opposite order to the one in which the facilities were registered.
+fn HeatWave.claim_all(self) {
+  expect claim_plainly(@ann, claim_of(@shop, @heat), [6000, 6000, 6000]).status() == 201
+  expect send_files(@ann, claim_of(@plant, @heat), [main_file(), solar_file()]).status() == 201
+  expect claim_plainly(@ann, claim_of(@mill, @heat), [1000, 4000, 500]).status() == 201
+}
+
+// Returns each item's facility name, submitter and reduction.
+fn items_of(page: Reply) -> List<Text> {
+  List<Text>.filled_by(page.int_at("items.size"), i => {
+    (name, by) = (page.text_at("items.{i}.facility_name"), page.text_at("items.{i}.submitted_by"))
+    "{name} {by} {page.int_at("items.{i}.reduction_wh")}"
+  })
+}
+
+// Checks that the client is shown just these claims for the event, at any size of page.
+fn expect_claims(client: TestClient, event: Str, expected: [Text]) {
+  for limit in [1, 50] {
+    var items = List<Text>(), from = ""
+    loop {
+      page = client.get("{event}/claims?limit={limit}&from={from}")
+      items.append(items_of(page))
+      expect (page.json_at("next") == "null") == (items.size == expected.size)
+      if items.size >= expected.size { break }
+      from = page.text_at("next")
+    }
+
+    expect items == expected
+  }
+}
+
+const heat_claims: List<Text> = ["Mill ann 9500", "Plant ann 10300", "Shop ann 0"]
+
+test "an event has no claims until one is accepted" {
+  with_server(() => {
+    HeatWave { grid, ann, mill, heat, .. } = heat_wave()
+    expect grid.get("{heat}/claims").body == `{"items":[],"next":null}`
+    expect claim_plainly(ann, claim_of(mill, heat), [1000, 4000]).status() == 422
+    for client in [grid, ann] { expect_claims(client, heat, []) }
+  })
+}
+
+test "an event lists its claims in the facilities' order, even one that earned nothing" {
+  with_server(() => {
+    wave = heat_wave()
+    wave.claim_all()
+    page = wave.grid.get("{wave.heat}/claims")
+    for client in [wave.grid, wave.cy, wave.ann] {
+      expect_claims(client, wave.heat, heat_claims)
+      expect client.get("{wave.heat}/claims").body == page.body
+    }
+
+    for i, facility in listed_facilities(wave.grid) {
+      summary = wave.grid.get(claim_of(facility, wave.heat))
+      item = json.object()
+        .put("facility", id_of(facility))
+        .put("facility_name", wave.grid.get(facility).text_at("name"))
+        .put("submitted_by", summary.text_at("submitted_by"))
+        .put("accepted_at", summary.text_at("accepted_at"))
+        .put("reduction_wh", summary.int_at("reduction_wh"))
+      expect page.json_at("items.{i}") == item.finish()
+    }
+  })
+}
+
+test "an event's claims come in pages" {
+  with_server(() => {
+    wave = heat_wave()
+    wave.claim_all()
+    for client in [wave.grid, wave.ann] {
+      first = client.get("{wave.heat}/claims?limit=2")
+      second = client.get("{wave.heat}/claims?limit=2&from={first.text_at("next")}")
+      expect items_of(first) == heat_claims[..2] and items_of(second) == heat_claims[2..]
+      expect second.json_at("next") == "null"
+      expect client.get("{wave.heat}/claims?limit=0").status() == 400
+    }
+  })
+}
+
+test "a claim counts only for the event that it was sent for" {
+  with_server(() => {
+    wave = heat_wave()
+    wave.claim_all()
+    HeatWave { grid, ann, mill, heat, .. } = wave
+    (overlap, evening) = (july_event(grid, "15:30", "16:00"), july_event(grid, "18:00", "18:15"))
+    expect claim_july(ann, claim_of(mill, overlap)).status() == 409
+    log = "shed,restored\n2026-07-14 18:00,2026-07-14 18:15"
+    expect upload(ann, claim_of(mill, evening), ["start,wh\n2026-07-14 18:00,1000"], log).status()
+      == 201
+
+    for client in [grid, ann] {
+      expect_claims(client, evening, ["Mill ann 4000"])
+      expect_claims(client, overlap, [])
+      expect_claims(client, heat, heat_claims)
+    }
+
+    expect grid.delete(overlap).status() == 204
+    for client in [grid, ann] {
+      expect [overlap, "/events/unknown"].all(at => client.get("{at}/claims").status() == 404)
+    }
+
+    expect anonymous().get("{heat}/claims").status() == 401
+  })
+}
+
+test "an event's claims keep their reductions, and go with their facilities to a new manager" {
+  with_server(() => {
+    (wave, bo) = (heat_wave(), sign_up("bo"))
+    wave.claim_all()
+    expect_claims(bo, wave.heat, [])
+    expect wave.grid.put(wave.mill, named("Old Mill", "bo", 9000)).status() == 204
+
+    renamed: List<Text> = ["Old Mill ann 9500", "Plant ann 10300", "Shop ann 0"]
+    for restarts in [false, true] {
+      if restarts {
+        kill()
+        start([])
+      }
+
+      for client in [wave.grid, wave.cy] { expect_claims(client, wave.heat, renamed) }
+      expect_claims(bo, wave.heat, renamed[..1])
+      expect_claims(wave.ann, wave.heat, renamed[1..])
+    }
+  })
+}
+
+test "an auditor who manages a facility sees only its claim once they're dismissed" {
+  with_server(() => {
+    wave = heat_wave()
+    wave.claim_all()
+    expect wave.grid.put(wave.plant, named("Plant", "cy")).status() == 204
+    expect_claims(wave.cy, wave.heat, heat_claims)
+    expect_claims(wave.ann, wave.heat, [heat_claims[0], heat_claims[2]])
+    cursor = wave.cy.get("{wave.heat}/claims?limit=1").text_at("next")
+
+    expect wave.grid.delete("/auditors/cy").status() == 204
+    expect_claims(wave.cy, wave.heat, ["Plant ann 10300"])
+    expect items_of(wave.cy.get("{wave.heat}/claims?from={cursor}")) == ["Plant ann 10300"]
+  })
+}
+
 // ## Data from before channels
 
 // The data folder of a build that had no channels. It has Ann's facility, whose baseline is always
@@ -770,6 +949,15 @@ test "a claim that was saved before channels keeps its sheet, its files and its 
     expect grid.put(old_mill, details("bo")).status() == 204
     overlapping = claim_path(grid, old_mill, "2026-07-13T15:30", "2026-07-13T16:00")
     expect bo.get("{overlapping}/form").text_at("error") == "already_claimed"
+  })
+}
+
+test "a claim that an older build saved counts for its event" {
+  with_old_data(grid => {
+    expect_claims(grid, event_of(old_claim), ["ann's mill ann 8000"])
+    bo = sign_up("bo")
+    expect grid.put(old_mill, details("bo")).status() == 204
+    expect_claims(bo, event_of(old_claim), ["bo's mill ann 8000"])
   })
 }
 
@@ -1312,6 +1500,7 @@ test "another manager can't tell that a facility exists, or that it has claimed"
     hidden = path.replace(dairy, mill)
     expect claim_july(bo, hidden).status() == 404 and claim_july(bo, path).status() == 201
     worlds.also_get(record_paths(mill, hidden) + ["{hidden}/form", "/facilities?limit=2"])
+    worlds.also_get(["{event_of(path)}/claims", "{event_of(path)}/claims?limit=2"])
   })
 }
 
@@ -1346,7 +1535,9 @@ test "each route keeps customers apart" {
 
   // Events are for every facility, so a manager may use any event's id with their own facility.
   access_test.run(with_server, set_up_customer, [
-    :shared("GET /events/*"),
+    :shared("GET /events"),
+    :shared("GET /events/:event"),
+    :shared_input("GET /events/:event/claims", "event"),
     :shared_input("GET /facilities/:facility/claims/:event/form", "event"),
   ])
 }
