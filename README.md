@@ -49,7 +49,7 @@ auditor or the operator. A list has `items` and `next`, and takes `?limit=` and 
 | `PUT`, `DELETE /auditors/:name` | Operator | Appoints or dismisses a member as an auditor |
 | `POST /events` | Operator | Takes `name`, `time_zone`, `start` and `end` |
 | `DELETE /events/:event` | Operator | Withdraws an event that has no claims |
-| `GET /events`, `/events/:event` | Any member | |
+| `GET /events`, `/events/:event` | Any member | Has `claim_count` and `reduction_wh`, which are the count and the sum of the caller's list below |
 | `GET /events/:event/claims` | Any member | The event's claims that they're a reader of, in the order of `GET /facilities`. Each has `facility`, `facility_name`, `submitted_by`, `accepted_at` and `reduction_wh` |
 | `POST /facilities`, `PUT /facilities/:facility` | Operator | Takes `name`, `time_zone`, `manager`, `baseline_wh`, which has 96 amounts for 00:00 to 23:45, and optionally `channels` |
 | `GET /facilities`, `/facilities/:facility` | Reader | |

@@ -77,3 +77,11 @@ pub fn accepted_claim(state: State, viewer: Viewer, event_id: Str) -> Claim {
   stored = error.found(state.claims.get((viewer.facility_id(), event_id)))
   error.found(stored.read(viewer.reader))
 }
+
+// Returns none if the facility hasn't claimed for the event. It doesn't copy the list of files, as
+// `accepted_claim` does.
+pub fn claimed_wh(state: State, viewer: Viewer, event_id: Str) -> Int? {
+  state.claims.read((viewer.facility_id(), event_id), stored => {
+    error.found(stored.read(viewer.reader)).settlement.reduction_wh
+  })
+}

@@ -6,9 +6,23 @@ import server/http { Request, SignedIn }
 import server/verbs { Verbs }
 import ./access
 import ./paging { Page, Wanted }
-import ./state { database, State }
+import ./state { database, State, Totals }
 
 pub fn add_routes(edit router: http.Router<Text>) { router.read("GET /events/:event/claims", list) }
+
+// The count and the sum of what `list` gives this caller.
+pub fn totals(state: State, caller: SignedIn<Text>, event_id: Str) -> Totals {
+  if access.sees_every_facility(caller) { return state.whole_totals(event_id) }
+
+  var own = Totals {}
+  for id in state.managers.all_with_key(it => it.member, caller.id).keys() {
+    viewer = access.viewer_for(state, caller, id)
+    own.reduction_wh += access.claimed_wh(state, viewer, event_id) else continue
+    own.claim_count += 1
+  }
+
+  own
+}
 
 data Listed is Json {
   facility: Text,

@@ -6,10 +6,11 @@ import server/http { Created, Reply, Request, Response, SignedIn }
 import server/verbs { Verbs }
 import ./access { Operator }
 import ./baseline
+import ./event_claims
 import ./local_time { ZoneName }
 import ./paging { Page, Wanted }
 import ./quarter_hours { QuarterHour, Span }
-import ./state { database, Event, Name }
+import ./state { database, Event, Name, Totals }
 
 pub fn add_routes(edit router: http.Router<Text>) {
   router.write("POST /events", create)
@@ -25,9 +26,11 @@ data EventResponse is Json {
   start: Text,
   end: Text,
   interval_count: Int,
+  claim_count: Int,
+  reduction_wh: json.Number,  // since an i128 would be written in quotes
 }
 
-fn describe(id: Str, event: Event) -> EventResponse {
+fn describe(id: Str, event: Event, totals: Totals) -> EventResponse {
   event_zone = local_time.zone_named(event.time_zone)
   EventResponse {
     id,
@@ -36,19 +39,25 @@ fn describe(id: Str, event: Event) -> EventResponse {
     start: local_time.write(event.span.starts_at(), event_zone),
     end: local_time.write(event.span.ends_at(), event_zone),
     interval_count: event.span.size(),
+    claim_count: totals.claim_count,
+    reduction_wh: json.Number.of("{totals.reduction_wh}") else panic("an integer is a number"),
   }
 }
 
 // The newest come first.
-fn list(_: SignedIn<Text>, request: Request, wanted: Wanted) -> Page<EventResponse> {
+fn list(caller: SignedIn<Text>, request: Request, wanted: Wanted) -> Page<EventResponse> {
   database.read(request, state => {
     rows = state.events.all().reversed()
-    paging.of(rows.page(wanted.from, wanted.limit, (id, event) => some(describe(id, event))))
+    paging.of(rows.page(wanted.from, wanted.limit, (id, event) => {
+      some(describe(id, event, event_claims.totals(state, caller, id)))
+    }))
   })
 }
 
-fn show(_: SignedIn<Text>, event: Str) -> EventResponse {
-  describe(event, error.found(database.state().events.get(event)))
+fn show(caller: SignedIn<Text>, request: Request, event: Str) -> EventResponse {
+  database.read(request, state => {
+    describe(event, error.found(state.events.get(event)), event_claims.totals(state, caller, event))
+  })
 }
 
 data NewEvent is Json { name: Name, time_zone: ZoneName, start: Text, end: Text }
@@ -58,7 +67,7 @@ fn create(operator: Operator, request: Request, new: NewEvent) -> Response {
   database.write(request, operator, (state, tx) => {
     id = tx.new_id()
     state.events.insert(id, event)
-    Created(describe(id, event)).respond()
+    Created(describe(id, event, Totals {})).respond()
   })
 }
 

@@ -20,3 +20,10 @@ test "an event's times read back as they're shown, on any facility's clock" {
     }
   }
 }
+
+test "a reduction that's too large for an Int is still written as a number" {
+  event = Event { name: "Peak", time_zone: "UTC", span: Span { first: 0, end: 3000 } }
+  totals = Totals { claim_count: 4000, reduction_wh: 11_999_999_999_999_999_999 }
+  expect json.encode(describe("peak", event, totals))
+    .ends_with(`"claim_count":4000,"reduction_wh":11999999999999999999}`)
+}

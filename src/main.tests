@@ -785,19 +785,29 @@ fn items_of(page: Reply) -> List<Text> {
   })
 }
 
-// Checks that the client is shown just these claims for the event, at any size of page.
+// Returns the event's count and reduction, which have to be the same in the list of events.
+fn totals_of(client: TestClient, event: Str) -> (Int, Int) {
+  shown = client.get(event)
+  expect client.get("/events").json_at("items").contains(shown.body)
+  (shown.int_at("claim_count"), shown.int_at("reduction_wh"))
+}
+
+// Checks that the client is shown just these claims for the event, at any size of page, and that
+// they're what its totals come to.
 fn expect_claims(client: TestClient, event: Str, expected: [Text]) {
+  totals = totals_of(client, event)
   for limit in [1, 50] {
-    var items = List<Text>(), from = ""
+    var items = List<Text>(), sum_wh = 0, from = ""
     loop {
       page = client.get("{event}/claims?limit={limit}&from={from}")
       items.append(items_of(page))
+      for i in 0..page.int_at("items.size") { sum_wh += page.int_at("items.{i}.reduction_wh") }
       expect (page.json_at("next") == "null") == (items.size == expected.size)
       if items.size >= expected.size { break }
       from = page.text_at("next")
     }
 
-    expect items == expected
+    expect items == expected and totals == (items.size, sum_wh)
   }
 }
 
@@ -806,6 +816,9 @@ const heat_claims: List<Text> = ["Mill ann 9500", "Plant ann 10300", "Shop ann 0
 test "an event has no claims until one is accepted" {
   with_server(() => {
     HeatWave { grid, ann, mill, heat, .. } = heat_wave()
+    created = call_event(grid, "2026-07-14T15:00", "2026-07-14T15:45")
+    expect created.body.ends_with(`"interval_count":3,"claim_count":0,"reduction_wh":0}`)
+    expect grid.get("/events/{created.text_at("id")}").body == created.body
     expect grid.get("{heat}/claims").body == `{"items":[],"next":null}`
     expect claim_plainly(ann, claim_of(mill, heat), [1000, 4000]).status() == 422
     for client in [grid, ann] { expect_claims(client, heat, []) }
@@ -819,6 +832,7 @@ test "an event lists its claims in the facilities' order, even one that earned n
     page = wave.grid.get("{wave.heat}/claims")
     for client in [wave.grid, wave.cy, wave.ann] {
       expect_claims(client, wave.heat, heat_claims)
+      expect totals_of(client, wave.heat) == (3, 19800)
       expect client.get("{wave.heat}/claims").body == page.body
     }
 
@@ -892,6 +906,8 @@ test "an event's claims keep their reductions, and go with their facilities to a
       for client in [wave.grid, wave.cy] { expect_claims(client, wave.heat, renamed) }
       expect_claims(bo, wave.heat, renamed[..1])
       expect_claims(wave.ann, wave.heat, renamed[1..])
+      expect [wave.grid, bo, wave.ann].map(client => totals_of(client, wave.heat))
+        == [(3, 19800), (1, 9500), (2, 10300)]
     }
   })
 }
@@ -908,6 +924,27 @@ test "an auditor who manages a facility sees only its claim once they're dismiss
     expect wave.grid.delete("/auditors/cy").status() == 204
     expect_claims(wave.cy, wave.heat, ["Plant ann 10300"])
     expect items_of(wave.cy.get("{wave.heat}/claims?from={cursor}")) == ["Plant ann 10300"]
+  })
+}
+
+test "an event's totals are exact when its claims are the largest that there can be" {
+  set_time_limit(2m)
+  (from, to) = ("2026-07-01T00:00:00-04:00", "2026-08-01T06:00:00-04:00")
+  file = helpers.meter_file(helpers.span(from, to), i => if i == 0 { 1 } else { 0 })
+  with_server(() => {
+    (grid, ann) = (log_in("grid"), sign_up("ann"))
+    event = "/events/{call_event(grid, from, to).text_at("id")}"
+
+    // These come to more than one of the store's totals can hold.
+    for _ in 0..25 {
+      id = grid.post("/facilities", details("ann", 1_000_000_000_000)).text_at("id")
+      path = claim_of("/facilities/{id}", event)
+      expect upload(ann, path, [file], "shed,restored\n{from},{to}").status() == 201
+    }
+
+    for client in [grid, ann] {
+      expect totals_of(client, event) == (25, 74_999_999_999_999_975)
+    }
   })
 }
 
@@ -1535,8 +1572,8 @@ test "each route keeps customers apart" {
 
   // Events are for every facility, so a manager may use any event's id with their own facility.
   access_test.run(with_server, set_up_customer, [
-    :shared("GET /events"),
-    :shared("GET /events/:event"),
+    :shared_reply("GET /events"),
+    :shared_input("GET /events/:event", "event"),
     :shared_input("GET /events/:event/claims", "event"),
     :shared_input("GET /facilities/:facility/claims/:event/form", "event"),
   ])

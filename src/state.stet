@@ -62,13 +62,26 @@ pub fn Claim.is_traceable(self) -> Bool {
 // The ids of a claim's facility and its event.
 pub type ClaimKey = (Text, Text)
 
-pub data ClaimIndexes { event: store.Index<Text>, credited: store.Index<(Text, QuarterHour)> }
+// An index's total stops at 2^56, which 25 of the largest claims would pass. So an event's
+// reduction is kept as two totals, of whole blocks and of what's left over.
+const block_wh = 1 << 26
+
+pub data ClaimIndexes {
+  event: store.Index<Text>,
+  credited: store.Index<(Text, QuarterHour)>,
+  whole_blocks: store.Index<Text>,
+  spare_wh: store.Index<Text>,
+}
 
 pub ClaimIndexes is store.Indexes<ClaimKey, Private<Claim>> {
   fn add_keys(edit self, key: ClaimKey, stored: Private<Claim>) {
     claim @event.has(key.1)
 
     @event.add(key.1)
+
+    reduction_wh = stored.read_for_index(@whole_blocks).settlement.reduction_wh
+    @whole_blocks.add_amount(key.1, reduction_wh / block_wh)
+    @spare_wh.add_amount(key.1, reduction_wh % block_wh)
 
     // These are unique, so the store won't credit a facility twice even if two events overlap.
     for interval in stored.read_for_index(@credited).settlement.intervals {
@@ -99,6 +112,18 @@ pub fn State.has_claims_for(self, event_id: Str) -> Bool {
   }
 
   @claims.count_by(it => it.event, event_id) > 0
+}
+
+// A few thousand of the largest claims come to more than an Int holds.
+pub data Totals { claim_count: Int = 0, reduction_wh: i128 = 0 }
+
+// These count every facility's claim, so they aren't for every member to see.
+pub fn State.whole_totals(self, event_id: Str) -> Totals {
+  blocks = i128(@claims.sum_by(it => it.whole_blocks, event_id))
+  Totals {
+    claim_count: @claims.count_by(it => it.event, event_id),
+    reduction_wh: blocks * block_wh + @claims.sum_by(it => it.spare_wh, event_id),
+  }
 }
 
 pub fn State.is_credited_during(self, facility_id: Str, event: Span) -> Bool {
