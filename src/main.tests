@@ -1034,6 +1034,28 @@ test "of claims for the same time that arrive together, only one is accepted" {
   })
 }
 
+test "each of an event's claims counts as soon as it's accepted, when they arrive together" {
+  with_server(() => {
+    HeatWave { grid, ann, mill, shop, heat, .. } = heat_wave()
+    paths = [mill, shop, mill].map(facility => claim_of(facility, heat))
+    statuses = simulate(only: [], () => tasks.map_index(3, i => {
+      status = claim_plainly(ann, paths[i], [if i == 1 { 3000 } else { 4000 }, 5000, 5000]).status()
+      for client in [grid, ann] {
+        shown = client.get(heat)
+        totals = (shown.int_at("claim_count"), shown.int_at("reduction_wh"))
+        expect totals == (2, 3000) or totals == (1, if i == 1 { 2000 } else { 1000 })
+      }
+
+      status
+    }))
+
+    expect statuses.sorted() == [201, 201, 409]
+    for client in [grid, ann] {
+      expect_claims(client, heat, ["Mill ann 1000", "Shop ann 2000"])
+    }
+  })
+}
+
 type Interruption = new_baseline | new_manager | event_withdrawn
 
 test "a slow upload isn't settled on terms that have changed meanwhile" {
@@ -1266,11 +1288,13 @@ test "whatever fails, a claim is kept whole or not at all, and an accepted one i
 
     was_kept = ann.get(path).status() == 200
     if reply.end is :status(201) { expect was_kept }
+    expect totals_of(grid, event_of(path)) == if was_kept { (1, 1600) } else { (0, 0) }
     expect claim_july(ann, path).status() == if was_kept { 409 } else { 201 }
 
     expect ann.get(path).int_at("reduction_wh") == 1600 and sheet_of(ann, path).size == 5
     expect ann.get("{path}/files/1").body == july_file()
     expect ann.get("{path}/files/2").body == july_log
+    expect_claims(grid, event_of(path), ["ann's mill ann 1600"])
   })
 }
 
@@ -1310,7 +1334,7 @@ type Action =
 
 type Actions = List<Action> where it.size <= 12
 
-data ModelClaim { called: Called, sheet: List<Text>, reduction_wh: Int, file: Text }
+data ModelClaim { called: Called, by: Text, sheet: List<Text>, reduction_wh: Int, file: Text }
 
 // `manager` is 0 for Ann and 1 for Bo.
 data ModelSite {
@@ -1332,13 +1356,16 @@ fn written(position: Int) -> Text {
   "2026-11-01T{hour.zero_pad(2)}:{minute.zero_pad(2)}:00-0{if position < 8 { 4 } else { 5 }}:00"
 }
 
+fn ModelSite.manager_name(self) -> Text { ["ann", "bo"][@manager] }
+
 fn ModelSite.details(self) -> Text {
   baseline_wh = List.filled_by(96, i => 1000 + @slope * i)
-  details_with(["ann", "bo"][@manager], baseline_wh, "America/New_York")
+  details_with(@manager_name(), baseline_wh, "America/New_York")
 }
 
 fn ModelSite.settle(self, called: Called, seed: Int) -> ModelClaim {
-  var model = ModelClaim { called, sheet: [], reduction_wh: 0, file: "channel,start,wh\n" }
+  by = @manager_name()
+  var model = ModelClaim { called, by, sheet: [], reduction_wh: 0, file: "channel,start,wh\n" }
   for position in called.first..called.end {
     baseline_wh = 1000 + @slope * clock_position(position)
     var used_wh = 0, traces = ""
@@ -1418,6 +1445,17 @@ fn ModelSite.check_records(self, clients: [TestClient], event_ids: [Text]) {
   }
 }
 
+// Returns what an event's list has for these sites. Each is named after its present manager.
+fn model_items(sites: [ModelSite], called: Called) -> List<Text> {
+  var items = List<Text>()
+  for site in sites {
+    kept = site.claims.first_where(model => model.called == called) else continue
+    items.push("{site.manager_name()}'s mill {kept.by} {kept.reduction_wh}")
+  }
+
+  items
+}
+
 fn check_against_model(actions: [Action]) {
   with_server(() => {
     (grid, clients) = (log_in("grid"), [sign_up("ann"), sign_up("bo")])
@@ -1472,6 +1510,19 @@ fn check_against_model(actions: [Action]) {
       }
 
       for site in sites { site.check_records(clients, event_ids) }
+    }
+
+    for called in Called.all {
+      event = "/events/{event_ids[Int(called)]}"
+      if withdrawn.has(called) {
+        expect grid.get("{event}/claims").status() == 404
+        continue
+      }
+
+      expect_claims(grid, event, model_items(sites, called))
+      for manager, client in clients {
+        expect_claims(client, event, model_items(sites.filter(it => it.manager == manager), called))
+      }
     }
   })
 }
@@ -1537,7 +1588,8 @@ test "another manager can't tell that a facility exists, or that it has claimed"
     hidden = path.replace(dairy, mill)
     expect claim_july(bo, hidden).status() == 404 and claim_july(bo, path).status() == 201
     worlds.also_get(record_paths(mill, hidden) + ["{hidden}/form", "/facilities?limit=2"])
-    worlds.also_get(["{event_of(path)}/claims", "{event_of(path)}/claims?limit=2"])
+    event = event_of(path)
+    worlds.also_get(["/events", event, "{event}/claims", "{event}/claims?limit=2"])
   })
 }
 
