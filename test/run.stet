@@ -164,6 +164,16 @@ fn check_most_channels(grid: web.Client, path: Url) {
   }
 }
 
+// `path` is the event's only claim.
+fn check_event(client: web.Client, path: Url, reduction_wh: Int) {
+  event_id = copy client.get(path).json().at("event").text()
+  event = client.get("/events/{event_id}").json()
+  ensure(event.at("claim_count").int() == 1, "the event counts its claim")
+  ensure(event.at("reduction_wh").int() == reduction_wh, "the event has its reduction")
+  listed = client.get("/events/{event_id}/claims").json()
+  ensure(listed.at("items").item(0).at("reduction_wh").int() == reduction_wh, "it lists the claim")
+}
+
 fn main() {
   var server = start()
   (grid, ann) = (sign_in("/login", "grid"), sign_in("/join", "ann"))
@@ -190,5 +200,10 @@ fn main() {
   sheet = grid.get("{path}/settlement.csv")
   ensure(sheet.text().lines().size == 1 + interval_count, "the sheet has every interval")
   check_most_channels(grid, channels_path)
+  for client in [grid, ann] {
+    check_event(client, path, 600 * interval_count)
+    check_event(client, channels_path, 700 * interval_count)
+  }
+
   ensure(exec.stop(server, :term, 10s) is :exited(0), "the server stops cleanly")
 }
