@@ -26,6 +26,9 @@ import ./state { database }
 claim never uses private_rows.read_as except [access.viewer_for, state.State.rules]
 claim never uses private_rows.Private.read_for_index except [state.ClaimIndexes.add_keys]
 
+// An event's whole totals are only given out by `event_claims.totals`, whose claim says to whom.
+claim never uses state.State.whole_totals except [event_claims.totals]
+
 // An upload's verdict waits for its client in one of the member's slots. On a route that writes,
 // nothing else limits how many replies can wait in memory.
 claim never uses http.Stream.send except [attachments.send, http.Stream.send_with]
