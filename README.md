@@ -36,6 +36,7 @@ claim=$api/facilities/$mill/claims/$event
 curl -s $claim --oauth2-bearer $ann -F intervals=@a.csv -F log=@log.csv
 curl -s $claim --oauth2-bearer $ann -F intervals=@a.csv -F intervals=@b.csv -F log=@log.csv
 curl -s $claim/settlement.csv --oauth2-bearer $ann
+curl -s $api/events/$event/claims --oauth2-bearer $grid
 ```
 
 ## Routes
@@ -49,8 +50,8 @@ auditor or the operator. A list has `items` and `next`, and takes `?limit=` and 
 | `PUT`, `DELETE /auditors/:name` | Operator | Appoints or dismisses a member as an auditor |
 | `POST /events` | Operator | Takes `name`, `time_zone`, `start` and `end` |
 | `DELETE /events/:event` | Operator | Withdraws an event that has no claims |
-| `GET /events`, `/events/:event` | Any member | Has `claim_count` and `reduction_wh`, which are the count and the sum of the caller's list below |
-| `GET /events/:event/claims` | Any member | The event's claims that they're a reader of, in the order of `GET /facilities`. Each has `facility`, `facility_name`, `submitted_by`, `accepted_at` and `reduction_wh` |
+| `GET /events`, `/events/:event` | Any member | With `claim_count` and `reduction_wh`, the count and the sum of the list that the caller gets for it |
+| `GET /events/:event/claims` | Any member | Its accepted claims, from the facilities that the caller is a reader of |
 | `POST /facilities`, `PUT /facilities/:facility` | Operator | Takes `name`, `time_zone`, `manager`, `baseline_wh`, which has 96 amounts for 00:00 to 23:45, and optionally `channels` |
 | `GET /facilities`, `/facilities/:facility` | Reader | |
 | `GET CLAIM/form` | Manager | The channels and quarter-hours to cover, and their baselines |
@@ -58,6 +59,10 @@ auditor or the operator. A list has `items` and `next`, and takes `?limit=` and 
 | `GET CLAIM`, `/facilities/:facility/claims` | Reader | The reduction, and each file's number, size and SHA-256 |
 | `GET CLAIM/settlement.csv` | Reader | A row for each quarter-hour, with the file and line of each reading |
 | `GET CLAIM/files/:file` | Reader | An original file, by its number |
+
+An event's claims are listed in the order of `GET /facilities`. Each has `facility`, `facility_name` as
+it stands now, and the `submitted_by`, `accepted_at` and `reduction_wh` of its own summary. The operator
+and the auditors get an event's whole list and totals, and a manager gets just their own share.
 
 ## The claim form
 
@@ -151,6 +156,13 @@ every save too (src/state.stet):
   claim is found for that time. Finding one is only tested, and so is making that check before an
   upload and again as it's saved.
 
+**What an event shows of its claims is partly proved,** taking the store on trust
+(src/event_claims.stet):
+- Its whole totals are worked out only for an auditor or the operator. Anyone else's are exactly the
+  count and the sum of its claims from the facilities that they manage.
+- An item for its list is made only for a reader of that facility. It has the facility's present name,
+  and the submitter, time and reduction that were saved with the claim.
+
 **A verdict is proved to be sent only while its upload counts as under way** (src/main.stet). That a
 member may have just four, and so can't fill the memory with unread rejections, is only tested.
 
@@ -168,6 +180,8 @@ manager adds a claim, and only the operator changes events and facilities.
   and the sheet.
 - That the settlement and the files are what's saved and sent back, and that they're kept whole
   through races, crashes and disk faults.
+- That an event's whole totals add up, that its pages have each claim once and in order, and so that
+  the totals match the list. So is writing them in the reply.
 - Sequences of claims, new baselines, new channels, new managers and withdrawals, against a plain model.
 - That no reply, list or count tells another manager of a facility or its claims. How long a reply
   takes isn't covered.
