@@ -132,38 +132,41 @@ parsed into (src/assessment.stet, src/settlement.stet):
   every doubled one with its count, for each channel at fault, and every period outside the event, in
   order and with no others.
 - A quarter-hour's use is its imports less its exports, and it earns its baseline less its use. Either
-  is zero if that's negative. The reduction is their sum.
+  is zero if that's negative. The reduction is the sum of what the quarter-hours earn.
 - No quarter-hour earns less than zero or more than its baseline, however much was exported.
-- That baseline is the amount for the time on the facility's clock, given the zone's UTC offset, in
-  the years 3 to 9983. No event can be called outside those. The blank form shows the same amounts.
-- That rejection is handed on to be sent as the 422, and that settlement is handed on to be saved.
+- A quarter-hour's baseline is the amount for its time on the facility's clock, taking the zone's UTC
+  offset on trust. The blank form shows the same amounts.
+- The verdict isn't altered before it's handed on, to be saved or to be sent as the 422.
 
-**The saved data's rules are proved** for every route, taking the store on trust. They're checked on
-every save too (src/state.stet):
+The proofs that follow take the store and sign-in on trust.
+
+**The saved data's rules are proved** for every route, and are checked on every save too
+(src/state.stet):
 - An accepted claim's record is never changed or removed, and nor is its event.
 - A claim is saved with each of its event's quarter-hours once, and no others.
-- It's saved with the channels that its facility then has, and as many readings in each quarter-hour.
+- It's saved with the channels that its facility then has, and each quarter-hour has as many readings
+  as there are channels, or one if there are none.
 - Each of its readings points to one of its own interval files.
 
-**Access is proved,** taking sign-in and the store on trust (src/access.stet, src/claims.stet):
-- A facility's name, time zone, baseline and channels, and the contents of its claims, are opened only
-  for its manager, an auditor or the operator, and none of them is refused access. Otherwise only the
-  store's rules and its index look inside. Hiding who manages it, and what it has claimed for, is only
-  tested.
+**Access is partly proved** (src/access.stet, src/claims.stet, src/records.stet):
+- A facility's name, time zone, baseline and channels, and the contents of its claims, are opened for
+  no caller but its manager, an auditor or the operator. Hiding who manages it, and which events it
+  has claimed for, is only tested.
 - The lookups behind the form, an upload, and a claim's summary, sheet and files give anyone else
   the same 404, whether or not the facility or the claim exists.
 - The check that lets a claim in passes just for the manager, once the event is over, if no earlier
   claim is found for that time. Finding one is only tested, and so is making that check before an
   upload and again as it's saved.
 
-**What an event shows of its claims is partly proved,** taking the store on trust
-(src/event_claims.stet):
-- Its whole totals are worked out only for an auditor or the operator. Anyone else's are exactly the
-  count and the sum of its claims from the facilities that they manage.
-- An item for its list is made only for a reader of that facility. It has the facility's present name,
-  and the submitter, time and reduction that were saved with the claim.
+**An event's totals and list are partly proved** (src/event_claims.stet):
+- The totals of all the facilities are worked out only for an auditor or the operator. That those
+  totals are right, which is what payments go by, is only tested.
+- Anyone else's totals are exactly the count and the sum of the event's claims from the facilities that
+  they manage.
+- An item for the list is made only for its facility's manager, an auditor or the operator. It has the
+  facility's present name, and the submitter, time and reduction that were saved with the claim.
 
-**A verdict is proved to be sent only while its upload counts as under way** (src/main.stet). That a
+**An upload is proved to count as under way while its verdict is being sent** (src/main.stet). That a
 member may have just four, and so can't fill the memory with unread rejections, is only tested.
 
 **Checked on every save, but not proved:** no facility is credited twice for a quarter-hour, only its
@@ -171,6 +174,9 @@ manager adds a claim, and only the operator changes events and facilities.
 
 **Only tested:**
 - Who has which role.
+- That a manager, an auditor or the operator does get the facilities, claims and totals that they may
+  see. They're proved to pass the access check, but a route could still refuse them afterward.
+- That a claim isn't saved with an old baseline, if that changes during its upload.
 - Taking the files out of the form, and parsing them so that no row or period is dropped or misread.
   That includes which channel a field or a row names.
 - Which lists of channels can be registered, and that an update keeps them.
@@ -180,8 +186,8 @@ manager adds a claim, and only the operator changes events and facilities.
   and the sheet.
 - That the settlement and the files are what's saved and sent back, and that they're kept whole
   through races, crashes and disk faults.
-- That an event's whole totals add up, that its pages have each claim once and in order, and so that
-  the totals match the list. So is writing them in the reply.
+- That an event's list has each claim once and in order across its pages, that it matches the totals
+  and the sheets, and that the reply shows the totals that were worked out.
 - Sequences of claims, new baselines, new channels, new managers and withdrawals, against a plain model.
 - That no reply, list or count tells another manager of a facility or its claims. How long a reply
   takes isn't covered.
