@@ -62,3 +62,79 @@ is 15:00 to 15:45, the baseline is 5000, and the readings are 1000, 4000 and 500
     demoting the first, who can still call events.
 13. Should names that look alike be refused? A stranger can join as `аnn`, with a Cyrillic `а`. If the
     operator pastes that name as a manager, the stranger gets the facility.
+
+## 2027-01-07, at 46f9e17: two small bugs
+
+Neither loses an accepted claim or changes a payment.
+
+### Bugs
+1. **A claim that's refused for lack of memory leaves its files on the disk.**
+   - **Input.** Start the server with `STET_MEMORY=1G`. Call an event of 3,000 quarter-hours, and
+     register 420 facilities with 12 import channels each. Send each one's good claim in turn, with a
+     file for each channel and a log.
+   - **Right answer.** data/blobs has only the accepted claims' files. NOTES.md's rule 5 says that a
+     refused claim leaves nothing behind.
+   - **What it did.** 360 claims got 201. The other 60 got 507, saying that "nothing was saved", and
+     weren't counted. But all 780 of their files, 45 MB, were still in data/blobs five minutes later.
+     They went at the next restart. Sending a claim again leaves another copy each time it's refused.
+   - **It also happens with no claims stored.** With `STET_MEMORY=512M`, ten managers each sent four
+     16 MB claims at once. As README.md warns, most got 500. In all four runs, that left part of a
+     refused file behind.
+2. **A rejection can list a channel that was removed during the upload.**
+   - **Input.** A facility has the one channel `old`, and the event is 15:00 to 15:45. ann begins a
+     claim whose `intervals.old` file lacks 15:30. Before it has all arrived, the operator replaces
+     `old` with `new`, and also either withdraws the event or makes bo the manager.
+   - **Right answer.** 409 `facility_changed`, which NOTES.md promises for a change of channels "even
+     if the claim would have been rejected". The 404 that a good claim gets here would also make
+     sense, if that line said so.
+   - **What it did.** It answered 422, and told her to supply 15:30 for `old`. If only the channels
+     change, she does get the 409.
+
+### What I tried
+All of it was against the built server, in places that the review above left out.
+- **A failing disk.** In 18 runs, I made writes or syncs fail as on a full or broken disk, and then
+  killed the server. No accepted claim was lost, and every refused one could be sent again. The two
+  claims that got 503 for a failed sync in a later run still had files on the disk 15 s afterward.
+- **Full memory.** At limits of 256 MiB and 1 GiB, the server still restarted, and served logins,
+  totals, sheets and files. At 1 GiB, one manager's 200 unread sheets didn't hold up other callers.
+- **A damaged store.** If its log is altered, emptied, deleted or cut short, the server won't start.
+  But after a kill, a log that's cut in its last change loses that change, with a warning. A linked
+  data folder works, and a second server on the same folder is refused.
+- **Every zone.** 1,774 claims, one for each clock change of 1980, 1993, 2011 and 2024 in 598 zones,
+  against Python's rules. Only Moldova's in 2024 differed, by an hour, and Python's copy of the rules
+  is the older one (2025b against 2026f).
+- **The repeated hour.** 9,000 claims without offsets or with some, whose rows were sorted, reversed,
+  shuffled, split, repeated or missing. Two were paid from the wrong pass. Both had a gap in their
+  rows, and the one that I looked at lists the hour just once, as README.md's Limits describe.
+- **Transfers.** Downloads that take 400 s, a slow upload, ranges, `HEAD`, chunked and encoded forms,
+  idempotency keys, hanging up during an upload or its save, and both sides of the form's size limits.
+- **Callers.** A change of time zone during an upload, paging while claims arrive, odd members' names
+  and JSON, an operator demoting themselves, and `OPERATOR_NAME` set to a stranger's name.
+
+I didn't try a clock that jumps, restoring a backup, or a build with new time zone rules.
+
+### For the owner to decide
+These go on from the list above, with the same event, baseline and readings.
+
+**Files that are accepted with no warning**
+
+14. Should a file be refused if its `channel` column names another of the facility's channels? With
+    `main` at 5000 and `solar` (export) at 100, the two files sent in each other's fields earn 15000,
+    not 300, though every row says whose it is.
+15. Should an `end` or a `unit` column be checked? Rows of 300 Wh whose `end` is five minutes after
+    their `start` are paid as whole quarter-hours, and earn 14100. With 1, 4 and 1 under `wh`, and
+    `kWh` under `unit`, a file earns 14994, not 9000.
+16. Should an offset that the facility's clock never has be refused? A meter that writes its times as
+    ranges has `2026-07-14 09:30-09:45`, which is read as 09:30 at UTC-09:45. So an event from 15:15
+    to 15:30 is paid from that morning's row. The usual event is rejected, but for missing readings.
+17. Should a log's cell be allowed to hold a line break? If two rows in succession end with a ditto
+    mark (`"`) as their note, the second is read as part of the first's note. So a claim is accepted
+    though that row runs from 14:00 to 18:45.
+
+**Running out of room**
+
+18. Should old claims be moved out of memory? They all stay there, and none can be removed. So 1 GiB
+    is full after about 360 of the largest, and then more of them get 507 until it's given more
+    memory. README.md gives only the memory that an upload takes.
+19. Should the operator be able to raise a facility's limit of 100,000 files? After 200 claims of 500
+    files, its next ones get 507, with just `too_many_files` as the message. No route frees any.
