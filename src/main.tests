@@ -732,6 +732,72 @@ test "a file is refused if nothing says which of the facility's channels it's fo
   })
 }
 
+// ## Files that contradict themselves
+
+// Adds a column to a file, with these cells for its header and then its rows.
+fn with_column(file: Str, cells: [Str]) -> Text {
+  lines = file.lines()
+  List<Text>.filled_by(lines.size, i => "{lines[i]},{cells[i]}\n").join("")
+}
+
+// Rows under the header channel,start,wh that all have one amount, from 15:00 to 15:30.
+fn channel_rows(name: Str, amount: Int) -> Text {
+  ["00", "15", "30"].map(minute => "{name},2026-07-14 15:{minute},{amount}\n").join("")
+}
+
+// Registers a facility with these channels, and returns the path of its claim for 15:00 to 15:45.
+fn fresh_claim_path(grid: TestClient, channels: [(Str, Str)]) -> Text {
+  short_claim_path(grid, register_channels(grid, channel_list(channels)))
+}
+
+// Returns the name, the line and the reason of each file that a rejection can't read.
+fn unreadable_in(reply: Reply) -> List<Text> {
+  expect reply.status() == 422
+  List<Text>.filled_by(reply.int_at("unreadable.size"), i => {
+    (name, line) = (reply.text_at("unreadable.{i}.name"), reply.int_at("unreadable.{i}.line"))
+    "{name}:{line}: {reply.text_at("unreadable.{i}.reason")}"
+  })
+}
+
+test "files that are sent in each other's fields are rejected" {
+  main_rows = "channel,start,wh\n" + channel_rows("main", 5000)
+  solar_rows = "channel,start,wh\n" + channel_rows("solar", 100)
+  with_server(() => {
+    (grid, ann) = (log_in("grid"), sign_up("ann"))
+    path = fresh_claim_path(grid, [("main", "import"), ("solar", "export")])
+    swapped: List<Sent> = [
+      ("intervals.main", "s.csv", solar_rows),
+      ("intervals.solar", "m.csv", main_rows),
+    ]
+    expect unreadable_in(send_files(ann, path, swapped)) == [
+      "s.csv:2: channel says solar, but the file was sent in intervals.main",
+      "m.csv:2: channel says main, but the file was sent in intervals.solar",
+    ]
+
+    right: List<Sent> = [
+      ("intervals.main", "m.csv", main_rows),
+      ("intervals.solar", "s.csv", solar_rows),
+    ]
+    expect send_files(ann, path, right).int_at("reduction_wh") == 300
+
+    unregistered = fresh_claim_path(grid, [])
+    expect send_files(ann, unregistered, [("intervals", "s.csv", solar_rows)])
+        .int_at("reduction_wh")
+      == 14700
+  })
+}
+
+test "a channel cell is ignored outside the event, or if it names none of the channels" {
+  readings = main_file().2.replace("wh\n", "wh\n2026-07-14 14:45,100\n")
+  file = with_column(readings, ["channel", "solar", "Meter 7", "", "Solar"])
+  with_server(() => {
+    (grid, ann) = (log_in("grid"), sign_up("ann"))
+    path = fresh_claim_path(grid, [("main", "import"), ("solar", "export")])
+    reply = send_files(ann, path, [("intervals.main", "m.csv", file), solar_file()])
+    expect reply.status() == 201 and reply.int_at("reduction_wh") == 10300
+  })
+}
+
 // ## An event's claims
 
 // Ann manages the three facilities, and Cy is an auditor. The others are paths.
