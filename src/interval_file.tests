@@ -267,3 +267,79 @@ test "a channel's rows are read as they would be in a file of their own" (seed: 
     expect usage_by_channel(file, day) fails Unreadable { .. }
   }
 }
+
+// ## Against a plain model of what a file says
+
+// The cells that a channel column may have, and which of the facility's channels each one names.
+table Label  | cell: Str | channel: Size? {
+  main       | "main"    | 0
+  annex      | " annex " | 1
+  solar      | "solar"   | 2
+  loud_solar | "Solar"   | none
+  meter      | "Meter 7" | none
+  blank      | ""        | none
+}
+
+// The times that a row may have, and where each one is in the afternoon's event.
+table Start | cell: Str           | position: Int? {
+  early     | "2026-07-14 14:45"  | none
+  first     | "2026-07-14 15:00"  | 0
+  second    | "2026-07-14T19:15Z" | 1
+  last      | "2026-07-14 15:45"  | 3
+  late      | "2026-07-14 16:00"  | none
+}
+
+// How a file is sent: by a facility with no channels, in `intervals`, or in `intervals.NAME`.
+table Field    | has_channels: Bool | sent_as: Size? {
+  unregistered | false              | none
+  shared       | true               | none
+  main         | true               | 0
+  solar        | true               | 2
+}
+
+data Line { label: Label, start: Start, amount: u16 }
+type Lines = List<Line> where it.size <= 12
+
+// `credited` has a channel, a position in the event and an amount in watt-hours.
+type Meaning = credited(Size, Int, Int) | ignored | contradiction
+
+fn Line.written(self) -> Text { "{@label.cell},{@start.cell},{@amount}\n" }
+
+fn Line.meaning(self, field: Field) -> Meaning {
+  position = @start.position else return :ignored
+  if not field.has_channels { return :credited(0, position, Int(@amount)) }
+
+  channel = (field.sent_as else @label.channel) else return :ignored
+  if @label.channel is some(named) and named != channel { return :contradiction }
+  :credited(channel, position, Int(@amount))
+}
+
+fn Field.read(self, file: Str) -> List<Reading> {
+  channels: Channels = if @has_channels { main_annex_solar } else { [] }
+  read(file, 1, afternoon(), helpers.new_york(), channels, @sent_as)
+}
+
+// Each line that's refused is then taken out, as a manager would, so that every line is tried.
+test "a reading is credited as its file says, or the file is refused at that line" (lines: Lines) {
+  field = each(Field.all)
+  var file = "channel,start,wh\n", expected = List<Reading>()
+  for at, drawn in lines {
+    line = file.count("\n") + 1
+    match drawn.meaning(field) {
+      :credited(channel, position, amount_wh) => {
+        quarter_hour = afternoon().first + position
+        expected.push(Reading { quarter_hour, amount_wh, file: 1, line, channel })
+      }
+      :ignored => {}
+      :contradiction => {
+        rest = lines[at..].map(later => later.written()).join("")
+        expect field.read(file + rest) fails Unreadable { line: found, .. } and found == line
+        continue
+      }
+    }
+
+    file.add(drawn.written())
+  }
+
+  expect field.read(file) == expected
+}
