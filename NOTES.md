@@ -26,6 +26,7 @@
 8. An event's `claim_count` and `reduction_wh` are exactly the count and the sum of the list that I get
    for it, across all the pages. Each listed reduction is the one on that claim's sheet, whatever has
    since changed about the facility.
+9. No reading is credited to a channel that its own row contradicts.
 
 ## Other rules
 - An event starts and ends on quarter-hours, has at most 3,000 of them, and can't be edited. It may

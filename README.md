@@ -95,8 +95,9 @@ ASCII letters, digits, hyphens or underscores, and doesn't begin with a hyphen. 
 exactly, and none may repeat. An update that leaves `channels` out keeps them, and `[]` removes them.
 
 Each channel needs exactly one reading in each quarter-hour. A claim may mix two ways of naming it:
-- **A file in `intervals.NAME`** is all that channel's, whatever any `channel` column says. A NAME that
-  the facility doesn't have gets 400.
+- **A file in `intervals.NAME`** is all that channel's. It's unreadable if it has a `channel` column, and
+  a reading in the event names another of the facility's channels there. Any other cell of that column
+  is ignored. A NAME that the facility doesn't have gets 400.
 - **A file in `intervals`** needs a `channel` column. A row that names none of the facility's channels
   is ignored. Channels may alternate or follow one another, even through a repeated hour.
 

@@ -148,7 +148,7 @@ test "with channels, the verdict matches a plain count, however the rows are sha
       var places = List<Place>()
       for _ in 0..count {
         at = [channel, 3, 4][rng.below(3)]
-        files[at].add("{if at < 3 { "main" } else { name }},{start},{amount_wh}\n")
+        files[at].add("{if at < 2 { "Meter 7" } else { name }},{start},{amount_wh}\n")
         places.push(Place { file: at + 1, name: "{at}.csv", line: files[at].count("\n") })
       }
 

@@ -31,12 +31,20 @@ pub fn read(
 
   only_channel: Size? = if channels.is_empty() { 0 } else { sent_as }
   required: List<Str> = if only_channel is none { ["start", "channel"] } else { ["start"] }
+  var optional: List<Str> = ["wh", "kwh"]
+  if not channels.is_empty() { optional.push("channel") }
+
   var readings = List<Reading>(), orders = List.filled(channel_count(channels), RowOrder {})
-  uploaded_csv.each_row(content, required, optional: ["wh", "kwh"], row => {
+  uploaded_csv.each_row(content, required, optional, row => {
     // Meters also list other things, such as reactive power.
     channel = (only_channel else read_channel(row, channels)) else return
     start = read_start(row, edit orders[channel], event, local_zone) else return
     if not touches(event, start) { return }
+
+    if read_channel(row, channels) is some(named) and named != channel {
+      (said, sent) = (channels[named].name, channels[channel].name)
+      fail bad_row(row, "channel says {said}, but the file was sent in intervals.{sent}")
+    }
 
     quarter_hour =
       quarter_hours.starting_at(start) else fail bad_row(row, "start must be on a quarter-hour")
@@ -47,8 +55,9 @@ pub fn read(
   readings
 }
 
+// Returns none if the row names none of the facility's channels.
 fn read_channel(row: Row, channels: Channels) -> Size? {
-  position_of(channels, row.get("channel") else panic("the header was checked"))
+  if channels.is_empty() { none } else { position_of(channels, try row.get("channel")) }
 }
 
 // Whether any part of a reading that begins at `start` is in the event.

@@ -225,11 +225,21 @@ test "a file that isn't sent as one channel's needs one channel column, and good
   expect usage_by_channel(file, afternoon()) fails Unreadable { line: found, .. } and found == line
 }
 
-test "channel columns are ignored in one channel's file, or if the facility has none" {
-  (headings, cells) = each(("", ""), (",channel", ",main"), (",channel,channel", ",kvarh,"))
+test "a channel column is optional in one channel's file, and ignored if the facility has none" {
+  (headings, cells, bad_line): (Str, Str, Int?) = each(
+    ("", "", none),
+    (",channel", ",solar", none),
+    (",channel", ",main", 2),
+    (",channel,channel", ",kvarh,", 1),
+  )
   file = "start,wh{headings}\n2026-07-14 15:00,5{cells}"
-  expect usage_by_channel(file, afternoon(), sent_as: 2) == [(2, 0, 5)]
   expect usage(file, afternoon()) == [(0, 5)]
+  if bad_line is none {
+    expect usage_by_channel(file, afternoon(), sent_as: 2) == [(2, 0, 5)]
+  } else {
+    expect usage_by_channel(file, afternoon(), sent_as: 2) fails Unreadable { line, .. }
+      and line == bad_line
+  }
 }
 
 // Each channel's rows are a run through the repeated hour, which may be backward. They're shuffled

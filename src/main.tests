@@ -650,7 +650,7 @@ test "one claim may name channels both in its fields and in its rows" {
     annex,2026-07-14 15:30,0.1
     ,Total,9.3
     """
-  solar = solar_file().2.replace("\n", ",main\n").replace("wh,main", "wh,channel")
+  solar = with_column(solar_file().2, ["channel", "solar", "PV", "solar"])
   with_server(() => {
     (grid, ann) = (log_in("grid"), sign_up("ann"))
     path = short_claim_path(grid, register_channels(grid))
