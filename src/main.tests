@@ -798,6 +798,21 @@ test "a channel cell is ignored outside the event, or if it names none of the ch
   })
 }
 
+test "two exports that are joined into one file need the same header" {
+  first = "channel,start,wh\n" + channel_rows("main", 1000)
+  with_server(() => {
+    (grid, ann) = (log_in("grid"), sign_up("ann"))
+    path = fresh_claim_path(grid, [("main", "import"), ("annex", "import")])
+    mixed = first + "channel,start,kwh\n" + channel_rows("annex", 3)
+    expect unreadable_in(send_files(ann, path, [("intervals", "all.csv", mixed)]))
+      == ["all.csv:5: a second header has \"kwh\" where the first has \"wh\""]
+
+    alike = first + "Channel, Start, Wh\n" + channel_rows("annex", 3000)
+    reply = send_files(ann, path, [("intervals", "all.csv", alike)])
+    expect reply.status() == 201 and reply.int_at("reduction_wh") == 3000
+  })
+}
+
 // ## An event's claims
 
 // Ann manages the three facilities, and Cy is an auditor. The others are paths.
