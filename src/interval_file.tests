@@ -307,20 +307,50 @@ table Field    | has_channels: Bool | sent_as: Size? {
   solar        | true               | 2
 }
 
-data Line { label: Label, start: Start, amount: u16 }
+// The headers of exports that may be joined to the file. A spreadsheet begins each with a
+// byte-order mark.
+table Header | cells: Str                  | is_repeat: Bool {
+  same       | "start,channel,wh"          | true
+  untidy     | " Start , CHANNEL,\"Wh\""   | true
+  marked     | "\u{feff}start,channel,wh"  | true
+  kilo       | " START ,channel,kwh"       | false
+  marked_kwh | "\u{feff}start,channel,kwh" | false
+  reordered  | "start,wh,channel"          | false
+  renamed    | "start,meter,wh"            | false
+  unnamed    | "start,channel,"            | false
+  shorter    | "start,channel"             | false
+  longer     | "start,channel,wh,flag"     | false
+}
+
+data Entry { label: Label, start: Start, amount: u16 }
+type Line = entry(Entry) | header(Header)
 type Lines = List<Line> where it.size <= 12
 
 // `credited` has a channel, a position in the event and an amount in watt-hours.
-type Meaning = credited(Size, Int, Int) | ignored | contradiction
+type Meaning = credited(Size, Int, Int) | ignored | unreadable
 
-fn Line.written(self) -> Text { "{@label.cell},{@start.cell},{@amount}\n" }
+fn Line.written(self) -> Text {
+  match self {
+    :entry(entry) => "{entry.start.cell},{entry.label.cell},{entry.amount}\n"
+    :header(header) => "{header.cells}\n"
+  }
+}
 
 fn Line.meaning(self, field: Field) -> Meaning {
+  match self {
+    :entry(entry) => entry.meaning(field)
+
+    // A repeat is like any row that names no channel and has no time.
+    :header(header) => if header.is_repeat and field is :shared { :ignored } else { :unreadable }
+  }
+}
+
+fn Entry.meaning(self, field: Field) -> Meaning {
   position = @start.position else return :ignored
   if not field.has_channels { return :credited(0, position, Int(@amount)) }
 
   channel = (field.sent_as else @label.channel) else return :ignored
-  if @label.channel is some(named) and named != channel { return :contradiction }
+  if @label.channel is some(named) and named != channel { return :unreadable }
   :credited(channel, position, Int(@amount))
 }
 
@@ -332,7 +362,7 @@ fn Field.read(self, file: Str) -> List<Reading> {
 // Each line that's refused is then taken out, as a manager would, so that every line is tried.
 test "a reading is credited as its file says, or the file is refused at that line" (lines: Lines) {
   field = each(Field.all)
-  var file = "channel,start,wh\n", expected = List<Reading>()
+  var file = "start,channel,wh\n", expected = List<Reading>()
   for at, drawn in lines {
     line = file.count("\n") + 1
     match drawn.meaning(field) {
@@ -341,7 +371,7 @@ test "a reading is credited as its file says, or the file is refused at that lin
         expected.push(Reading { quarter_hour, amount_wh, file: 1, line, channel })
       }
       :ignored => {}
-      :contradiction => {
+      :unreadable => {
         rest = lines[at..].map(later => later.written()).join("")
         expect field.read(file + rest) fails Unreadable { line: found, .. } and found == line
         continue
