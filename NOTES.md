@@ -26,7 +26,8 @@
 8. An event's `claim_count` and `reduction_wh` are exactly the count and the sum of the list that I get
    for it, across all the pages. Each listed reduction is the one on that claim's sheet, whatever has
    since changed about the facility.
-9. No reading is credited to a channel that its own row contradicts.
+9. No reading is credited to a channel, or in a unit, that its own row or a header above it contradicts,
+   by README.md's rules for the `channel` column and a second header.
 
 ## Other rules
 - An event starts and ends on quarter-hours, has at most 3,000 of them, and can't be edited. It may
@@ -47,6 +48,8 @@
 - A whole file has to be well-formed CSV, even in rows that name none of the facility's channels. A
   row that isn't blank has as many cells as the header, and a cell with a quote in it has to be
   quoted. Only a column that isn't read may repeat a name.
+- A second header may begin with a byte-order mark, as the first may. One that differs is refused even
+  if no reading in the event follows it.
 - A reading or a baseline is whole watt-hours, from 0 to 10^12, though a quarter-hour's use may be
   more. Nothing is rounded, and a negative reading is refused, even for an export.
 - In an interval file, a time in the repeated hour that has no offset is the first pass, until its

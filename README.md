@@ -74,6 +74,11 @@ offset.
 - **An interval file** has `start`, which is when the quarter-hour began, and either `wh` or `kwh`.
 - **The log** has `shed` and `restored`.
 
+In an interval file, a later row whose `start` cell says `start` is a second header, as where two
+exports were joined. It makes the file unreadable unless it has the first one's names in the same order,
+apart from case and surrounding spaces. One that does is ignored where the `channel` column decides whose
+each row is, since it names no channel. Elsewhere it's refused, since it has no time.
+
 An accepted claim gets 201. A rejected one gets 422, with these lists:
 
 | List | Has |

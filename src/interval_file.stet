@@ -35,7 +35,7 @@ pub fn read(
   if not channels.is_empty() { optional.push("channel") }
 
   var readings = List<Reading>(), orders = List.filled(channel_count(channels), RowOrder {})
-  uploaded_csv.each_row(content, required, optional, row => {
+  uploaded_csv.each_row(content, required, optional, marker: "start", row => {
     // Meters also list other things, such as reactive power.
     channel = (only_channel else read_channel(row, channels)) else return
     start = read_start(row, edit orders[channel], event, local_zone) else return

@@ -242,6 +242,19 @@ test "a channel column is optional in one channel's file, and ignored if the fac
   }
 }
 
+test "a second header is told how it differs from the first" {
+  (header, expected): (Text, Text) = each(
+    ("channel,start,wh,unit", "a second header has 4 columns, and the first has 3"),
+    ("main, START ,wh", `a second header has "main" where the first has "channel"`),
+    (
+      "channel,start,{"é".repeat(500)}",
+      "a second header has \"{"é".repeat(30)}...\" where the first has \"wh\"",
+    ),
+  )
+  expect usage_by_channel("channel,start,wh\n{header}", afternoon()) fails Unreadable { reason, .. }
+    and reason == expected
+}
+
 // Each channel's rows are a run through the repeated hour, which may be backward. They're shuffled
 // together with rows to ignore, keeping each one's order.
 test "a channel's rows are read as they would be in a file of their own" (seed: u64) {

@@ -12,10 +12,14 @@ pub type Row { pub readonly line: Int, names: [Text], cells: [Text] }
 
 // Calls `read_row` for each row that isn't blank. A column's name may be in any case. Columns that
 // nobody asks for may share a name, and may hold text that isn't UTF-8.
+//
+// A row whose cell in `marker` is that column's own name is a second header, as where two files
+// were joined. It's refused unless it repeats the first, and is then passed on like any other row.
 pub fn each_row(
   content: [u8],
   required: [Str],
   optional: [Str] = [],
+  marker: Str? = none,
   read_row: fn(Row) fails Unreadable,
 ) {
   text = content.utf8_lossy()
@@ -25,12 +29,14 @@ pub fn each_row(
     _ = rows.next()
     names = rows.row.map(name => name.trim().lower_ascii())
     check_header(rows.line, names, required, optional)
+    marker_at = names.find_where(name => marker == name[..])
 
     while rows.next() {
       // A spreadsheet saves a blank row as ",,".
       if rows.row.all(cell => cell.is_blank()) { continue }
 
       row = Row { line: rows.line, names, cells: rows.row }
+      if marker_at is some(at) and row.repeats_name(at) { check_second_header(row) }
       if row.cells.size != names.size {
         fail bad_row(row, "a row has a different number of cells than the header")
       }
@@ -53,6 +59,35 @@ fn check_header(line: Int, names: [Text], required: [Str], optional: [Str]) {
       fail Unreadable { line, reason: "there's no column called {column}" }
     }
   }
+}
+
+fn check_second_header(row: Row) {
+  if row.cells.size != row.names.size {
+    fail bad_row(
+      row,
+      "a second header has {row.cells.size} columns, and the first has {row.names.size}",
+    )
+  }
+
+  for at, name in row.names {
+    if not row.repeats_name(at) {
+      (second, first) = (quoted(row.cells[at].trim()), quoted(name))
+      fail bad_row(row, "a second header has {second} where the first has {first}")
+    }
+  }
+}
+
+// A file that was joined to another may still begin with its byte-order mark.
+fn Row.repeats_name(self, at: Size) -> Bool {
+  cell = @cells.get(at) else return false
+  unmarked = if at == 0 { cell.trim_prefix("\u{feff}") } else { cell[..] }
+  unmarked.trim().equals_no_case_ascii(@names[at])
+}
+
+// Shows a cell in a reason. It may be megabytes long, so that has only its start.
+fn quoted(cell: Str) -> Text {
+  shown = cell.first_bytes(60)
+  "\"{shown}{if shown.size < cell.size { "..." } else { "" }}\""
 }
 
 pub fn bad_row(row: Row, reason: Str) -> Unreadable { Unreadable { line: row.line, reason } }
