@@ -813,6 +813,51 @@ test "two exports that are joined into one file need the same header" {
   })
 }
 
+// The amounts are 1, 4 and 1, in the column called `heading`.
+fn file_with_units(heading: Str, units: [Str]) -> Text {
+  with_column(afternoon_file([1, 4, 1]).replace("wh", heading), ["unit"] + units)
+}
+
+test "a reading's unit has to be blank, or the name of its amount's column" {
+  twice = with_column(file_with_units("kwh", ["kWh"; 3]), ["Unit", "kWh", "kWh", "kWh"])
+  refused: List<(Text, Text)> = [
+    (file_with_units("wh", ["kWh"; 3]), `m.csv:2: unit says "kWh", but the amount is under wh`),
+    (
+      file_with_units("kwh", ["kWh", "kW", "kWh"]),
+      `m.csv:3: unit says "kW", but the amount is under kwh`,
+    ),
+    (twice, "m.csv:1: two columns are called unit"),
+  ]
+  with_server(() => {
+    (grid, ann) = (log_in("grid"), sign_up("ann"))
+    path = fresh_claim_path(grid, [])
+    for (file, fault) in refused {
+      expect unreadable_in(send_files(ann, path, [("intervals", "m.csv", file)])) == [fault]
+    }
+
+    good = file_with_units("kwh", ["kWh", "", " KWH "])
+    reply = send_files(ann, path, [("intervals", "m.csv", good)])
+    expect reply.status() == 201 and reply.int_at("reduction_wh") == 9000
+  })
+}
+
+test "a row that's ignored may have any unit" {
+  file = """
+    channel,start,wh,unit
+    main,2026-07-14 15:00,1000,Wh
+    kvarh,2026-07-14 15:00,7,kvarh
+    main,2026-07-14 15:15,4000,Wh
+    main,2026-07-14 15:30,500,Wh
+    main,2026-07-14 15:45,2,kW
+    """
+  with_server(() => {
+    (grid, ann) = (log_in("grid"), sign_up("ann"))
+    path = fresh_claim_path(grid, [("main", "import")])
+    reply = send_files(ann, path, [("intervals", "m.csv", file)])
+    expect reply.status() == 201 and reply.int_at("reduction_wh") == 9500
+  })
+}
+
 // ## An event's claims
 
 // Ann manages the three facilities, and Cy is an auditor. The others are paths.
