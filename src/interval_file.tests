@@ -320,51 +320,71 @@ table Field    | has_channels: Bool | sent_as: Size? {
   solar        | true               | 2
 }
 
-// The headers of exports that may be joined to the file. A spreadsheet begins each with a
-// byte-order mark.
-table Header | cells: Str                  | is_repeat: Bool {
-  same       | "start,channel,wh"          | true
-  untidy     | " Start , CHANNEL,\"Wh\""   | true
-  marked     | "\u{feff}start,channel,wh"  | true
-  kilo       | " START ,channel,kwh"       | false
-  marked_kwh | "\u{feff}start,channel,kwh" | false
-  reordered  | "start,wh,channel"          | false
-  renamed    | "start,meter,wh"            | false
-  unnamed    | "start,channel,"            | false
-  shorter    | "start,channel"             | false
-  longer     | "start,channel,wh,flag"     | false
+table Amounts | heading: Str | size_wh: Int | other_heading: Str {
+  wh          | "wh"         | 1            | "kwh"
+  kwh         | "kWh"        | 1000         | "Wh"
 }
 
-data Entry { label: Label, start: Start, amount: u16 }
+// The cells that a unit column may have, and the columns of amounts that each one suits.
+table Unit | cell: Str | suits_wh: Bool | suits_kwh: Bool {
+  blank    | ""        | true           | true
+  space    | " "       | true           | true
+  wh       | "Wh"      | true           | false
+  loud_wh  | " WH "    | true           | false
+  kwh      | "kWh"     | false          | true
+  kw       | "kW"      | false          | false
+  mwh      | "MWh"     | false          | false
+}
+
+// The headers of exports that may be joined to the file, where # is the heading of its amounts and
+// ? is the other one. A spreadsheet begins each with a byte-order mark.
+table Header   | cells: Str                     | is_repeat: Bool {
+  same         | "start,channel,#,unit"         | true
+  untidy       | " Start , CHANNEL,\"#\",Unit"  | true
+  marked       | "\u{feff}start,channel,#,unit" | true
+  other        | " START ,channel,?,unit"       | false
+  marked_other | "\u{feff}start,channel,?,unit" | false
+  reordered    | "start,#,channel,unit"         | false
+  renamed      | "start,meter,#,unit"           | false
+  unnamed      | "start,channel,#,"             | false
+  shorter      | "start,channel,#"              | false
+  longer       | "start,channel,#,unit,flag"    | false
+}
+
+data Entry { label: Label, start: Start, amount: u16, unit: Unit }
 type Line = entry(Entry) | header(Header)
 type Lines = List<Line> where it.size <= 12
 
 // `credited` has a channel, a position in the event and an amount in watt-hours.
 type Meaning = credited(Size, Int, Int) | ignored | unreadable
 
-fn Line.written(self) -> Text {
+fn Line.written(self, amounts: Amounts) -> Text {
   match self {
-    :entry(entry) => "{entry.start.cell},{entry.label.cell},{entry.amount}\n"
-    :header(header) => "{header.cells}\n"
+    :entry(entry) => "{entry.start.cell},{entry.label.cell},{entry.amount},{entry.unit.cell}\n"
+    :header(header) =>
+      header.cells.replace("#", amounts.heading).replace("?", amounts.other_heading) + "\n"
   }
 }
 
-fn Line.meaning(self, field: Field) -> Meaning {
+fn Line.meaning(self, field: Field, amounts: Amounts) -> Meaning {
   match self {
-    :entry(entry) => entry.meaning(field)
+    :entry(entry) => entry.meaning(field, amounts)
 
     // A repeat is like any row that names no channel and has no time.
     :header(header) => if header.is_repeat and field is :shared { :ignored } else { :unreadable }
   }
 }
 
-fn Entry.meaning(self, field: Field) -> Meaning {
+fn Entry.meaning(self, field: Field, amounts: Amounts) -> Meaning {
   position = @start.position else return :ignored
-  if not field.has_channels { return :credited(0, position, Int(@amount)) }
+  var channel: Size = 0
+  if field.has_channels {
+    channel = (field.sent_as else @label.channel) else return :ignored
+    if @label.channel is some(named) and named != channel { return :unreadable }
+  }
 
-  channel = (field.sent_as else @label.channel) else return :ignored
-  if @label.channel is some(named) and named != channel { return :unreadable }
-  :credited(channel, position, Int(@amount))
+  suits = if amounts is :wh { @unit.suits_wh } else { @unit.suits_kwh }
+  if suits { :credited(channel, position, Int(@amount) * amounts.size_wh) } else { :unreadable }
 }
 
 fn Field.read(self, file: Str) -> List<Reading> {
@@ -374,24 +394,24 @@ fn Field.read(self, file: Str) -> List<Reading> {
 
 // Each line that's refused is then taken out, as a manager would, so that every line is tried.
 test "a reading is credited as its file says, or the file is refused at that line" (lines: Lines) {
-  field = each(Field.all)
-  var file = "start,channel,wh\n", expected = List<Reading>()
+  (field, amounts) = (each(Field.all), each(Amounts.all))
+  var file: Text = "start,channel,{amounts.heading},unit\n", expected = List<Reading>()
   for at, drawn in lines {
     line = file.count("\n") + 1
-    match drawn.meaning(field) {
+    match drawn.meaning(field, amounts) {
       :credited(channel, position, amount_wh) => {
         quarter_hour = afternoon().first + position
         expected.push(Reading { quarter_hour, amount_wh, file: 1, line, channel })
       }
       :ignored => {}
       :unreadable => {
-        rest = lines[at..].map(later => later.written()).join("")
+        rest = lines[at..].map(later => later.written(amounts)).join("")
         expect field.read(file + rest) fails Unreadable { line: found, .. } and found == line
         continue
       }
     }
 
-    file.add(drawn.written())
+    file.add(drawn.written(amounts))
   }
 
   expect field.read(file) == expected
