@@ -27,7 +27,7 @@
    for it, across all the pages. Each listed reduction is the one on that claim's sheet, whatever has
    since changed about the facility.
 9. No reading is credited to a channel, or in a unit, that its own row or a header above it contradicts,
-   by README.md's rules for the `channel` column and a second header.
+   by README.md's rules for the `channel` and `unit` columns and a second header.
 
 ## Other rules
 - An event starts and ends on quarter-hours, has at most 3,000 of them, and can't be edited. It may

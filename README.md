@@ -71,7 +71,9 @@ files and 16 MiB in all, of which the log may have 1 MiB. They're comma-separate
 other columns are ignored. Times are ISO 8601, and are on the facility's clock unless they have a UTC
 offset.
 
-- **An interval file** has `start`, which is when the quarter-hour began, and either `wh` or `kwh`.
+- **An interval file** has `start`, which is when the quarter-hour began, and either `wh` or `kwh`. If
+  it has a `unit` column, each reading in the event needs that cell to be blank or the name of the
+  amount's column, in any case. Otherwise the file is unreadable, and nothing is converted.
 - **The log** has `shed` and `restored`.
 
 In an interval file, a later row whose `start` cell says `start` is a second header, as where two

@@ -3,7 +3,7 @@ import zone { Zone }
 import ./channels { channel_count, Channels, position_of }
 import ./quarter_hours { Span }
 import ./settlement { Reading, WattHours }
-import ./uploaded_csv { bad_row, Row }
+import ./uploaded_csv { bad_row, quoted, Row }
 
 type KilowattHours = Decimal(3)
 
@@ -31,7 +31,7 @@ pub fn read(
 
   only_channel: Size? = if channels.is_empty() { 0 } else { sent_as }
   required: List<Str> = if only_channel is none { ["start", "channel"] } else { ["start"] }
-  var optional: List<Str> = ["wh", "kwh"]
+  var optional: List<Str> = ["wh", "kwh", "unit"]
   if not channels.is_empty() { optional.push("channel") }
 
   var readings = List<Reading>(), orders = List.filled(channel_count(channels), RowOrder {})
@@ -125,11 +125,27 @@ fn RowOrder.guess_pass(edit self, first: Moment, second: Moment) -> Moment {
 
 fn read_energy(row: Row) -> WattHours {
   match (row.get("wh"), row.get("kwh")) {
-    (some(wh), none) => watt_hours(wh.to_int())
-      else fail bad_row(row, "wh must be a whole number from 0 to 1000000000000")
-    (none, some(kwh)) => watt_hours(KilowattHours.read(kwh)?.units)
-      else fail bad_row(row, "kwh must be from 0 to 1000000000, with at most three decimal places")
+    (some(wh), none) => {
+      check_unit(row, "wh")
+      watt_hours(wh.to_int())
+        else fail bad_row(row, "wh must be a whole number from 0 to 1000000000000")
+    }
+    (none, some(kwh)) => {
+      check_unit(row, "kwh")
+      watt_hours(KilowattHours.read(kwh)?.units) else fail bad_row(
+        row,
+        "kwh must be from 0 to 1000000000, with at most three decimal places",
+      )
+    }
     _ => fail bad_row(row, "the file must have a column called wh or kwh, and not both")
+  }
+}
+
+// Nothing is converted, since either the unit or the column's name may be the mistake.
+fn check_unit(row: Row, amount_column: Str) {
+  unit = row.get("unit") else return
+  if not unit.is_empty() and not unit.equals_no_case_ascii(amount_column) {
+    fail bad_row(row, "unit says {quoted(unit)}, but the amount is under {amount_column}")
   }
 }
 

@@ -85,7 +85,7 @@ fn Row.repeats_name(self, at: Size) -> Bool {
 }
 
 // Shows a cell in a reason. It may be megabytes long, so that has only its start.
-fn quoted(cell: Str) -> Text {
+pub fn quoted(cell: Str) -> Text {
   shown = cell.first_bytes(60)
   "\"{shown}{if shown.size < cell.size { "..." } else { "" }}\""
 }
