@@ -1,92 +1,22 @@
 // Sends the largest claims that the limits allow to the built server, over real sockets and onto a
-// real disk. It runs in an empty folder, with the program's path in PROGRAM and its address in URL.
+// real disk.
 import csv
 import exec
-import json { Json }
 import multipart { Part }
-import settings
-import time
 import web
-
-const max_form_bytes = 16 << 20
-const interval_count = 3000
-const event_start = "2025-10-15T00:00:00Z"
-
-// Starts the server, and waits until it says that it's ready.
-fn start() -> exec.Child {
-  program = settings.program("PROGRAM") else panic("PROGRAM isn't set")
-  options = exec.Start {
-    output: :pipe,
-    error: :inherit,
-    settings: [
-      exec.EnvVar { name: "OPERATOR_NAME", value: "grid" },
-      exec.EnvVar { name: "OPERATOR_PASSWORD", value: "a long password" },
-    ],
-    overrides: exec.any_environment(),
-  }
-
-  :started(server) = exec.start(program, options) else panic("the server didn't start")
-  if Exec.stream(server, :output)?.next() is none { panic("the server didn't start") }
-  server
+import ./built_server {
+  call_event, Channel, ensure, filled, interval_count, max_form_bytes, moment_of, register,
+  send_form, sign_in, start,
 }
-
-fn ensure(holds: Bool, what: Str) {
-  if not holds { panic("expected that {what}") }
-}
-
-fn post(api: web.Client, path: Url, body: json.Whole) -> json.Tree {
-  api.post_json<json.Tree>(path, body)
-}
-
-fn sign_in(path: Url, name: Str) -> web.Client {
-  url = settings.url("URL") else panic("URL isn't set")
-  var api = web.Client { site: web.site(url), timeout: 60s }
-  login = json.object().put("name", name).put("password", "a long password").finish()
-  api.auth = web.bearer_from_secret(copy post(api, path, login).at("token").text(), url)
-  api
-}
-
-fn moment_of(interval: Int) -> Text {
-  time.format((time.parse(event_start) else panic("that's a time")) + 15m * interval)
-}
-
-data Channel is Json { name: Text, direction: Text }
 
 // Registers a facility and calls the longest event, and returns the path of their claim.
 fn set_up(grid: web.Client, channels: [Channel]) -> Url {
-  named = json.object().put("name", "Big").put("time_zone", "America/New_York")
-  facility = (copy named)
-    .put("manager", "ann")
-    .put("baseline_wh", List.filled(96, 1000))
-    .put("channels", channels)
-    .finish()
-  event = named.put("start", moment_of(0)).put("end", moment_of(interval_count)).finish()
-  facility_id = post(grid, "/facilities", facility).at("id").text()
-  "/facilities/{facility_id}/claims/{post(grid, "/events", event).at("id").text()}"
+  "/facilities/{register(grid, "ann", channels)}/claims/{call_event(grid, interval_count)}"
 }
 
 fn upload(manager: web.Client, path: Url, interval_files: [List<u8>], log: Str) -> web.Response {
   parts = interval_files.map(file => Part.file("intervals", "Zähler \"1\".csv", "text/csv", file))
   send_form(manager, path, parts, log)
-}
-
-fn send_form(manager: web.Client, path: Url, parts: [Part], log: Str) -> web.Response {
-  form = multipart.encode(parts + [:file("log", "log.csv", "text/csv", log)])
-  call = web.Request {
-    method: "POST",
-    body: :bytes(form.content_type, form.body),
-    max_body: 64 << 20,
-  }
-
-  began = Clock.monotonic()
-  :response(response) = manager.send(path, call) else panic("there was no response")
-  Log.line("{form.body.size} bytes got {response.status} in {Clock.monotonic() - began}")
-  response
-}
-
-// Returns `start` and then as many copies of `row` as fit in `size` bytes.
-fn filled(start: Str, row: Str, size: Int) -> Text {
-  start + row.repeat((size - start.size) / row.size)
 }
 
 fn try_bad_claims(manager: web.Client, path: Url, good_log: Str) {
