@@ -4,6 +4,7 @@ import csv
 import json
 import multipart
 import net
+import runtime
 import sha256
 import tasks
 import server/access_test { Customer }
@@ -1274,6 +1275,24 @@ test "a rejected claim's files never reach the disk" {
     path = claim_path(grid, register(grid, "ann"))
     expect upload(ann, path, [], july_log).status() == 422
     expect count_writes_containing("Chiller") == 0
+    expect claim_july(ann, path).status() == 201 and count_files_containing("Chiller") == 1
+  })
+}
+
+// A real shortage can stop the request at any point, so a file that's written may never be deleted.
+test "a claim that there's no memory for never reaches the disk, and can be sent again" {
+  with_server(() => {
+    (grid, ann) = (log_in("grid"), sign_up("ann"))
+    path = claim_path(grid, register(grid, "ann"))
+    runtime.simulate_memory_shortage(true)
+    for reply in tasks.map_index(3, _ => claim_july(ann, path)) {
+      expect reply.status() == 507 and reply.text_at("error") == "memory"
+    }
+
+    expect count_writes_containing("Chiller") == 0 and ann.get(path).status() == 404
+    expect upload(ann, path, [], july_log).status() == 422
+
+    runtime.simulate_memory_shortage(false)
     expect claim_july(ann, path).status() == 201 and count_files_containing("Chiller") == 1
   })
 }

@@ -3,41 +3,80 @@
 import exec
 import io
 import multipart { Part }
+import tasks
+import web
 import ./built_server {
-  call_event, Channel, ensure, interval_count, moment_of, register, send_form, sign_in, start,
+  call_event, Channel, ensure, filled, interval_count, moment_of, register, send_form, sign_in,
+  start,
 }
 
 const max_refusals = 10
 
-fn fill(memory: Setting) {
-  var server = start([exec.EnvVar { name: "STET_MEMORY", value: memory }])
-  (grid, ann) = (sign_in("/login", "grid"), sign_in("/join", "ann"))
-  event_id = call_event(grid, interval_count)
-  channels = List.filled_by(12, i => Channel { name: "c{i}", direction: "import" })
-  file = "start,wh\n" + List<Text>.filled_by(interval_count, i => "{moment_of(i)},5\n").join("")
-  fields: List<Text> = channels.map(channel => "intervals.{channel.name}")
-  parts = fields.map(field => Part.file(field, "m.csv", "text/csv", file))
-  log = "shed,restored\n{moment_of(0)},{moment_of(interval_count)}\n"
+// Each is a run of the server. Between them, they have the largest of each thing that takes memory
+// as a claim is saved. At least `min_accepted` claims have to fit.
+table Run | memory: Setting | channels: Size | files: Size | file_bytes: Size | senders: Size
+    | min_accepted: Int {
+  most_readings | "1G"   | 12 | 12  | 0         | 1 | 330
+  less_memory   | "256M" | 12 | 12  | 0         | 1 | 60
+  together      | "256M" | 12 | 12  | 0         | 4 | 55
+  one_channel   | "64M"  | 1  | 1   | 0         | 1 | 30
+  most_files    | "40M"  | 1  | 499 | 0         | 1 | 5
+  most_bytes    | "128M" | 12 | 12  | 1_300_000 | 1 | 5
+}
+
+// Deals the readings to the files, and pads them with rows that are ignored.
+fn Run.interval_files(self) -> List<Text> {
+  var files = List<Text>.filled(@files, "start,wh\n")
+  for i in 0..interval_count * @channels { files[i % @files].add("{moment_of(i / @channels)},5\n") }
+  files.map(file => filled(file, "2025-01-01 00:00,5\n", max(@file_bytes, file.size)))
+}
+
+// Sends good claims until enough are refused, and returns the paths of the others. A refused claim
+// is sent again.
+fn Run.send_claims(
+  self,
+  grid: web.Client,
+  ann: web.Client,
+  event_id: Str,
+  files: [Text],
+  log: Str,
+) -> List<Url> {
+  channels = List.filled_by(@channels, i => Channel { name: "c{i}", direction: "import" })
+  fields = List<Text>.filled_by(@files, i => "intervals.c{i % @channels}")
+  parts = List.filled_by(@files, i => Part.file(fields[i], "m.csv", "text/csv", files[i]))
 
   var accepted = List<Url>(), refusals = 0
-  while refusals < max_refusals {
+  loop {
     path: Url = "/facilities/{register(grid, "ann", channels)}/claims/{event_id}"
-    status = send_form(ann, path, parts, log).status
-    if status == 201 {
-      accepted.push(path)
-    } else {
+    loop {
+      status = send_form(ann, path, parts, log).status
+      if status == 201 { break }
       ensure(status is 503 | 507, "a good claim is refused only for memory")
       refusals += 1
+      if refusals == max_refusals { return accepted }
     }
+
+    accepted.push(path)
   }
+}
+
+fn Run.fill(self) {
+  var server = start([exec.EnvVar { name: "STET_MEMORY", value: @memory }])
+  (grid, ann) = (sign_in("/login", "grid"), sign_in("/join", "ann"))
+  (event_id, files) = (call_event(grid, interval_count), @interval_files())
+  log = "shed,restored\n{moment_of(0)},{moment_of(interval_count)}\n"
+  accepted = tasks
+    .map_index(@senders, _ => @send_claims(grid, ann, event_id, files, log))
+    .flat_map(paths => paths)
 
   kept = io.list_names("data/blobs").count(name => not name.starts_with("-"))
-  Log.line("with {memory}, {accepted.size} claims were accepted, and {kept} files kept")
-  ensure(kept == 13 * accepted.size, "only the accepted claims' files are kept")
+  Log.line("{@name}: {accepted.size} claims were accepted, and {kept} files kept")
+  ensure(kept == (@files + 1) * accepted.size, "only the accepted claims' files are kept")
+  ensure(accepted.size >= @min_accepted, "claims aren't refused while there's room")
+  all_files = files + [log]
   for path in accepted {
-    for number in 1..=13 {
-      sent = if number <= 12 { file[..] } else { log[..] }
-      ensure(grid.get("{path}/files/{number}").body == sent.bytes, "each file comes back")
+    for at, sent in all_files {
+      ensure(grid.get("{path}/files/{at + 1}").body == sent.bytes, "each file comes back")
     }
   }
 
@@ -46,6 +85,5 @@ fn fill(memory: Setting) {
 }
 
 fn main() {
-  fill("256M")
-  fill("1G")
+  for run in Run.all { run.fill() }
 }
