@@ -17,7 +17,7 @@
 3. A claim is accepted only if every curtailment period in its log lies within the event.
 4. No facility is credited twice for the same quarter-hour.
 5. An accepted claim's files and settlement sheet are never changed or lost, and a refused claim
-   leaves nothing behind.
+   leaves nothing behind. README.md says when a save that's cut off leaves files until the next start.
 6. A saved claim has just its event's quarter-hours. Its sheet traces every channel's reading to one
    of the claim's own interval files, and no later change of channels alters it.
 7. Only a facility's manager can claim for it. Only they, the operator and the auditors can see it
@@ -72,6 +72,8 @@
   them an auditor. Accounts can't be deleted.
 - A member may have four uploads under way, each until its reply has been read. One that's silent for
   a minute gets 408, and one that's still arriving after 30 minutes gets 504.
+- A good claim is refused for memory unless there's room for all that saving it may take, which is 4 to
+  45 MB. So a small one may be accepted after a large one was refused. A faulty one still gets its 422.
 - A file's name may have 255 bytes, a file 1,000 columns, and a facility may keep 16 GiB in 100,000
   files.
 - Time zone rules are built into the program, so a change in the law needs a new build.

@@ -11,9 +11,9 @@ doubled, or accepts the claim and keeps its files and settlement sheet for the a
     OPERATOR_NAME=grid OPERATOR_PASSWORD='a long password' tmp/main
 
 Those settings create the grid operator's account. It listens on `HOST` (127.0.0.1) and `PORT`
-(8080), and saves everything in the folder `DATA` (data/). The largest upload takes about 200 MB of
-memory, and if too many come at once, some get 500 and have to be sent again. Data from before
-channels opens as it is, but going back to that build takes a backup. In another terminal:
+(8080), and saves everything in the folder `DATA` (data/). Every accepted claim also stays in memory
+(see [Memory](#memory)). Data from before channels opens as it is, but going back to that build takes a
+backup. In another terminal:
 
 ```sh
 api=http://127.0.0.1:8080
@@ -117,6 +117,33 @@ channels that the facility had when the claim was accepted.
 
 A facility with no channels is settled as one import. Any `channel` column is ignored, and its sheet's
 last columns are just `file`, `file_name` and `line`.
+
+## Memory
+
+Accepted claims stay in memory for good, and only their files are kept on the disk alone. They may fill
+about three quarters of `STET_MEMORY`, which is all of the machine's memory unless it's set.
+
+| Claims of | That fit in `STET_MEMORY=1G` |
+|-|-|
+| 3,000 quarter-hours by 12 channels | About 350 |
+| 3,000 quarter-hours by one channel | About 1,100 |
+| 96 quarter-hours by one channel | About 30,000 |
+
+A good claim that there's no room to save gets 507 `memory` before any of its files is written, however
+often it's sent. If accepted claims are what fills the memory, restart with a larger `STET_MEMORY`.
+
+The largest upload takes about 200 MB while it's decided, so claims take turns when memory is short. If
+too many arrive at once, some get 500 or 503 and have to be sent again.
+
+**A refused claim's files stay in `DATA`/blobs only if its save is cut off** after it began to write them.
+That happens when:
+- The server crashes, is killed or loses power during the save, or a shutdown doesn't wait for it.
+- The disk fails during the save.
+- The save had room when it began, but other requests then took it, as when many large uploads arrive
+  at once. The runtime stops the request, which gets 500, 503 or 507, and logs `task stopped`.
+
+Each time leaves at most that one form's files, or 16 MiB, and nobody can download them. The next start
+deletes them. If no claim has ever been accepted, they wait for the first start after one has.
 
 ## Limits
 

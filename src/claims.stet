@@ -10,9 +10,10 @@ import server/verbs { Verbs }
 import ./access
 import ./assessment { Rejection }
 import ./baseline
-import ./channels { Channels }
+import ./channels { channel_count, Channels }
 import ./claim_form { Upload }
 import ./local_time
+import ./memory
 import ./quarter_hours { Span }
 import ./records
 import ./settlement { Settlement }
@@ -122,10 +123,24 @@ fn submit(
     uploads =
       claim_form.receive(content_type, terms.facility.channels, () => out.next_chunk(request))
 
-    // Even a rejection would mislead, if it listed faults in channels that have since been changed.
-    if has_new_channels(caller, facility, event, terms) { fail facility_changed() }
-    deliver(edit out, decide(caller, facility, event, terms, uploads, request))
+    response = memory.in_turn(load_of(terms, uploads), () => {
+      // Even a rejection would mislead, if it listed faults in channels that have since been
+      // changed.
+      if has_new_channels(caller, facility, event, terms) { fail facility_changed() }
+      decide(caller, facility, event, terms, uploads, request)
+    })
+
+    deliver(edit out, response)
   }) else fail error.new(429, "You have too many uploads under way.", code: "busy")
+}
+
+fn load_of(terms: Terms, uploads: [Upload]) -> memory.Load {
+  memory.Load {
+    quarter_hours: terms.event.size(),
+    channels: channel_count(terms.facility.channels),
+    files: uploads.size,
+    file_bytes: uploads.sum(upload => upload.content.size),
+  }
 }
 
 fn has_new_channels(caller: SignedIn<Text>, facility_id: Str, event_id: Str, terms: Terms) -> Bool {
@@ -229,6 +244,7 @@ fn Approved.to_claim(self, now: Moment, manager: Str, stored: [attachments.File]
 
 // Saves the files and the settlement in one change.
 fn keep(caller: SignedIn<Text>, facility_id: Str, event_id: Str, approved: Approved) -> Response {
+  memory.check_room_to_save(load_of(approved.terms, approved.uploads))
   contents = approved.uploads.map(upload => upload.content[..])
   folder = database.upload_folder()
   summary = attachments.create_many(

@@ -18,6 +18,7 @@ import ./claims
 import ./event_claims
 import ./events
 import ./facilities
+import ./memory
 import ./records
 import ./state { database }
 
@@ -42,6 +43,15 @@ claim never uses http.Stream.write except [
 
 claim never uses http.Stream.write_shared except [attachments.send, http.Stream.send_with]
 claim before http.Stream.send_with() inside slots.try_run, attachments.send { true }
+
+// No file is written unless there's memory to finish saving it, since it might never be deleted.
+claim never uses attachments.receive
+claim never uses attachments.receive_only
+claim never uses attachments.create
+
+claim before attachments.create_many() inside memory.in_turn {
+  memory.check_room_to_save returned _
+}
 
 fn add_routes(edit router: http.Router<Text>) {
   accounts.add_routes(edit router)

@@ -1297,6 +1297,28 @@ test "a claim that there's no memory for never reaches the disk, and can be sent
   })
 }
 
+// The library deletes nothing from a data folder that has yet to keep a file.
+test "the files of a save that was cut off go at the next start, once any claim has been accepted" {
+  with_server(() => {
+    (grid, ann) = (log_in("grid"), sign_up("ann"))
+    for (row, left) in [("15:15,777", 1), ("15:15,888", 0)] {
+      path = claim_path(grid, register(grid, "ann"))
+      file = july_file().replace("15:15,600", row)
+      set_disk_fault(:slow(2s))
+      expect upload(ann.with_timeout(1s), path, [file], july_log).end is :gave_up
+      expect becomes_true(1m, () => count_files_containing(row) == 1)
+
+      kill()
+      set_disk_fault(:ok)
+      start([])
+      expect count_files_containing(row) == left and claim_july(ann, path).status() == 201
+
+      start([])
+      expect count_files_containing(row) == 0 and ann.get("{path}/files/1").body == july_file()
+    }
+  })
+}
+
 test "a member has at most four uploads under way" {
   with_server(() => {
     (grid, ann) = (log_in("grid"), sign_up("ann"))
