@@ -14,10 +14,10 @@ const max_refusals = 10
 
 // Each is a run of the server. Between them, they have the largest of each thing that takes memory
 // as a claim is saved. At least `min_accepted` claims have to fit.
-table Run | memory: Setting | channels: Size | files: Size | file_bytes: Size | senders: Size
+pub table Run | memory: Setting | channels: Size | files: Size | file_bytes: Size | senders: Size
     | min_accepted: Int {
-  most_readings | "1G"   | 12 | 12  | 0         | 1 | 330
-  less_memory   | "256M" | 12 | 12  | 0         | 1 | 60
+  gibibyte      | "1G"   | 12 | 12  | 0         | 1 | 330
+  most_readings | "256M" | 12 | 12  | 0         | 1 | 60
   together      | "256M" | 12 | 12  | 0         | 4 | 55
   one_channel   | "64M"  | 1  | 1   | 0         | 1 | 30
   most_files    | "40M"  | 1  | 499 | 0         | 1 | 5
@@ -60,7 +60,7 @@ fn Run.send_claims(
   }
 }
 
-fn Run.fill(self) {
+pub fn Run.fill(self) {
   var server = start([exec.EnvVar { name: "STET_MEMORY", value: @memory }])
   (grid, ann) = (sign_in("/login", "grid"), sign_in("/join", "ann"))
   (event_id, files) = (call_event(grid, interval_count), @interval_files())
@@ -85,5 +85,6 @@ fn Run.fill(self) {
 }
 
 fn main() {
-  for run in Run.all { run.fill() }
+  // slow/full_gibibyte.stet has the other.
+  for run in Run.all.filter(it => it is not :gibibyte) { run.fill() }
 }
