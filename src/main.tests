@@ -1237,6 +1237,72 @@ test "a change of channels during an upload is reported, whatever the verdict wo
   })
 }
 
+// What may happen while Ann's claim is arriving. Her facility begins with the one channel `old`.
+type Change = new_channel | withdrawn | handed_over | claimed | renamed
+
+fn old_channel_file(amounts: [Int]) -> Sent { ("intervals.old", "m.csv", afternoon_file(amounts)) }
+
+fn make_changes(changes: [Change], grid: TestClient, ann: TestClient, mill: Str, path: Str) {
+  if changes.has(:claimed) {
+    expect send_files(ann, path, [old_channel_file([1, 2, 3])]).status() == 201
+  }
+
+  if changes.has(:withdrawn) {
+    expect grid.delete(event_of(path)).status() == if changes.has(:claimed) { 409 } else { 204 }
+  }
+
+  name = if changes.has(:renamed) { "Old Mill" } else { "ann's mill" }
+  manager = if changes.has(:handed_over) { "bo" } else { "ann" }
+  channel = if changes.has(:new_channel) { "new" } else { "old" }
+  update = with_channels(named(name, manager), channel_list([(channel, "import")]))
+  expect grid.put(mill, update).status() == 204
+}
+
+// Returns the reply to a form that takes 20 s to arrive, halfway through which `changes` are made.
+fn send_during(
+  changes: [Change],
+  form: [multipart.Part],
+  grid: TestClient,
+  ann: TestClient,
+) -> (Reply, Text) {
+  mill = register_channels(grid, channel_list([("old", "import")]))
+  path = short_claim_path(grid, mill)
+  replies = tasks.map_index(2, i => {
+    if i == 0 { return some(send_form(ann.with_slow_body(20s), path, form)) }
+    wait(10s)
+    make_changes(changes, grid, ann, mill, path)
+    none
+  })
+
+  (replies[0] else panic("the first task sent it"), path)
+}
+
+fn form_with(file: Sent) -> List<multipart.Part> {
+  log = "shed,restored\n2026-07-14 15:00,2026-07-14 15:45\n"
+  [:file(file.0, file.1, "text/csv", file.2), :file("log", "log.csv", "text/csv", log)]
+}
+
+test "a faulty claim isn't told to mend its files if it could no longer be begun" {
+  (changes, status, code): (List<Change>, Int, Str) = each(
+    ([:new_channel], 409, "facility_changed"),
+    ([:withdrawn], 404, "not_found"),
+    ([:withdrawn, :new_channel], 404, "not_found"),
+    ([:handed_over], 404, "not_found"),
+    ([:handed_over, :new_channel], 404, "not_found"),
+    ([:claimed], 409, "already_claimed"),
+    ([:renamed], 422, "claim_rejected"),
+  )
+  with_server(() => {
+    (grid, ann, _) = (log_in("grid"), sign_up("ann"), sign_up("bo"))
+    (reply, _) = send_during(changes, form_with(old_channel_file([1000, 4000])), grid, ann)
+    expect reply.status() == status and reply.text_at("error") == code
+    if status == 422 {
+      expect reply.json_at("channels")
+        == `[{"name":"old","missing":["2026-07-14T15:30:00-04:00"],"doubled":[]}]`
+    }
+  })
+}
+
 test "a change of channels is noticed even while the claim's files are being written" {
   with_server(() => {
     (grid, ann) = (log_in("grid"), sign_up("ann"))
