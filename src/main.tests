@@ -1238,7 +1238,15 @@ test "a change of channels during an upload is reported, whatever the verdict wo
 }
 
 // What may happen while Ann's claim is arriving. Her facility begins with the one channel `old`.
-type Change = new_channel | withdrawn | handed_over | claimed | renamed
+type Change =
+  | new_channel
+  | withdrawn
+  | handed_over
+  | claimed
+  | renamed
+  | logged_out
+  | made_auditor
+  | dismissed_as_auditor
 
 fn old_channel_file(amounts: [Int]) -> Sent { ("intervals.old", "m.csv", afternoon_file(amounts)) }
 
@@ -1256,6 +1264,10 @@ fn make_changes(changes: [Change], grid: TestClient, ann: TestClient, mill: Str,
   channel = if changes.has(:new_channel) { "new" } else { "old" }
   update = with_channels(named(name, manager), channel_list([(channel, "import")]))
   expect grid.put(mill, update).status() == 204
+
+  if changes.has(:dismissed_as_auditor) { expect grid.delete("/auditors/ann").status() == 204 }
+  if changes.has(:made_auditor) { expect grid.put("/auditors/ann", "").status() == 204 }
+  if changes.has(:logged_out) { expect ann.post("/logout", "").status() == 204 }
 }
 
 // Returns the reply to a form that takes 20 s to arrive, halfway through which `changes` are made.
@@ -1267,6 +1279,7 @@ fn send_during(
 ) -> (Reply, Text) {
   mill = register_channels(grid, channel_list([("old", "import")]))
   path = short_claim_path(grid, mill)
+  if changes.has(:dismissed_as_auditor) { expect grid.put("/auditors/ann", "").status() == 204 }
   replies = tasks.map_index(2, i => {
     if i == 0 { return some(send_form(ann.with_slow_body(20s), path, form)) }
     wait(10s)
@@ -1277,9 +1290,11 @@ fn send_during(
   (replies[0] else panic("the first task sent it"), path)
 }
 
-fn form_with(file: Sent) -> List<multipart.Part> {
+fn form_with(file: Sent, has_log: Bool = true) -> List<multipart.Part> {
+  var parts: List<multipart.Part> = [:file(file.0, file.1, "text/csv", file.2)]
   log = "shed,restored\n2026-07-14 15:00,2026-07-14 15:45\n"
-  [:file(file.0, file.1, "text/csv", file.2), :file("log", "log.csv", "text/csv", log)]
+  if has_log { parts.push(:file("log", "log.csv", "text/csv", log)) }
+  parts
 }
 
 test "a faulty claim isn't told to mend its files if it could no longer be begun" {
@@ -1299,6 +1314,51 @@ test "a faulty claim isn't told to mend its files if it could no longer be begun
     if status == 422 {
       expect reply.json_at("channels")
         == `[{"name":"old","missing":["2026-07-14T15:30:00-04:00"],"doubled":[]}]`
+    }
+  })
+}
+
+// The status is what each gets if nothing changes.
+table Attempt | amounts: List<Int> | has_log: Bool | status: Int {
+  good        | [1000, 4000, 500]  | true          | 201
+  with_gap    | [1000, 4000]       | true          | 422
+  unreadable  | [1000, -4000, 500] | true          | 422
+  without_log | [1000, 4000, 500]  | false         | 400
+}
+
+// The blank form shows whether a claim could be begun, and the same claim sent afresh shows the
+// refusal.
+test "after any two changes, a claim that could no longer be begun is refused as a fresh one is" {
+  first = each(0..Change.all.size)
+  changes = [Change.all[first], Change.all[each(first..Change.all.size)]]
+  attempt = each(Attempt.all)
+  file = old_channel_file(attempt.amounts)
+  form = form_with(file, attempt.has_log)
+  with_server(() => {
+    (grid, ann, _) = (log_in("grid"), sign_up("ann"), sign_up("bo"))
+    (reply, path) = send_during(changes, form, grid, ann)
+    could_begin = reply.status() == 201 or ann.get("{path}/form").status() == 200
+    if not could_begin {
+      fresh = send_form(ann, path, form)
+      expect reply.status() == fresh.status() and reply.body == fresh.body
+    } else if attempt is :without_log {
+      expect reply.status() == 400
+    } else if changes.has(:new_channel) {
+      expect reply.text_at("error") == "facility_changed"
+    } else if attempt is :good
+        and changes.has(:dismissed_as_auditor)
+        and not changes.has(:made_auditor) {
+      expect reply.text_at("error") == "right_ended"
+    } else if attempt is :good and changes.has(:renamed) {
+      expect reply.text_at("error") == "facility_changed"
+    } else {
+      expect reply.status() == attempt.status
+    }
+
+    if reply.status() == 201 {
+      expect changes.all(change => change is :made_auditor | :dismissed_as_auditor)
+    } else {
+      expect count_files_containing("15:00,1000") == 0
     }
   })
 }
