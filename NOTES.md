@@ -34,8 +34,12 @@
   be entered after it happened, and may overlap another. It starts in the years 1980 to 8999, in UTC.
 - The operator sets a facility's baseline and channels, and a claim uses those that stand when it's
   accepted. `"channels": null` is refused, and putting them in another order counts as a change.
-- A change of channels during an upload gets `facility_changed` even if the claim would have been
-  rejected. Any other change to the facility gets it only if the claim would have been accepted.
+- A claim that could no longer be begun when it has arrived gets the refusal that a fresh one would,
+  even if its form would get 400 or 413. That goes by the member's present session and role too.
+- Otherwise, a change of channels during an upload gets `facility_changed` even if the claim would have
+  got 422. Any other change to the facility gets it only if the claim would have been accepted.
+- Sessions are also checked every 30 s during an upload, which gets 504 if its member has logged out or
+  been dismissed as an auditor. A good claim that arrives between that dismissal and the check gets 403.
 - Any registered facility may claim for any event, with no enrollment and no deadline. An accepted
   claim can't be corrected.
 - A claim waits until its event is over. It's refused whole if any of the event's quarter-hours is

@@ -92,7 +92,9 @@ An accepted claim gets 201. A rejected one gets 422, with these lists:
 | `channels` | The `name`, `missing` and `doubled` of each channel at fault, in registered order. A doubled entry shows two readings. If the facility has channels, the rejection's own `missing` and `doubled` are empty |
 
 A 409 is `event_not_over`, `already_claimed`, or `facility_changed` if the operator edited the
-facility during the upload. If an upload gets no reply, it's safe to send it again.
+facility during the upload. A claim that could no longer be begun by the time it has arrived, as when its
+event has been withdrawn, gets the refusal that a fresh one would, whether it's good or faulty. If an upload
+gets no reply, it's safe to send it again.
 
 ## Channels
 

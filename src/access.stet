@@ -7,7 +7,9 @@
 
 import error
 import server/http { SignedIn }
+import server/members { Members }
 import server/private_rows { Reader }
+import server/rules
 import ./state { Claim, Facility, State }
 
 pub const member_role = 0
@@ -47,11 +49,35 @@ pub fn claimant_for(state: State, caller: SignedIn<Text>, facility_id: Str) -> V
   }
 
   viewer = viewer_for(state, caller, facility_id)
-  if state.managers.get(facility_id) != caller.id {
-    fail error.forbidden("Only the facility's manager can claim for it.")
-  }
-
+  if state.managers.get(facility_id) != caller.id { fail not_the_manager() }
   viewer
+}
+
+// `caller` is as they were when their request began, and a slow one can outlast their session or
+// their role. This refuses them as sign-in and `claimant_for` would refuse a new request.
+pub fn check_still_claimant(
+  state: State,
+  members: Members,
+  caller: SignedIn<Text>,
+  facility_id: Str,
+) {
+  if not has_session(members, caller) { fail error.new(401, "sign in to do this", code: "bad_key") }
+  if state.managers.get(facility_id) == caller.id { return }
+
+  member = members.get(caller.id) else panic("members are never removed")
+  fail if member.role >= auditor_role { not_the_manager() } else { error.not_found() }
+}
+
+fn has_session(members: Members, caller: SignedIn<Text>) -> Bool {
+  members.list_sessions(rules.caller(caller)).any(session => session.is_current) catch e {
+    // It gives 401 if the session has ended, and otherwise 403 if the role has been lowered.
+    if e.status is not 401 | 403 { fail e }
+    e.status == 403
+  }
+}
+
+fn not_the_manager() -> error.Error {
+  error.forbidden("Only the facility's manager can claim for it.")
 }
 
 pub fn Viewer.facility_id(self) -> Str { @reader.owner }

@@ -120,13 +120,23 @@ fn submit(
   terms = terms_for(database.state(), caller, facility, event, Clock.now())
   slots.try_run(uploads_per_member, caller.id, () => {
     content_type = request.header("content-type")
-    uploads =
-      claim_form.receive(content_type, terms.facility.channels, () => out.next_chunk(request))
+    uploads = claim_form.receive(
+      content_type,
+      terms.facility.channels,
+      () => out.next_chunk(request),
+    ) catch e {
+      // There's no use in mending a form that could no longer be sent.
+      if e.status is 400 | 413 { _ = fresh_terms(caller, facility, event) }
+      fail e
+    }
 
     response = memory.in_turn(load_of(terms, uploads), () => {
       // Even a rejection would mislead, if it listed faults in channels that have since been
       // changed.
-      if has_new_channels(caller, facility, event, terms) { fail facility_changed() }
+      if fresh_terms(caller, facility, event).facility.channels != terms.facility.channels {
+        fail facility_changed()
+      }
+
       decide(caller, facility, event, terms, uploads, request)
     })
 
@@ -143,13 +153,11 @@ fn load_of(terms: Terms, uploads: [Upload]) -> memory.Load {
   }
 }
 
-fn has_new_channels(caller: SignedIn<Text>, facility_id: Str, event_id: Str, terms: Terms) -> Bool {
-  // If the caller may no longer claim, `keep` tells them why.
-  current = terms_for(database.state(), caller, facility_id, event_id, Clock.now()) catch _ {
-    return false
-  }
-
-  current.facility.channels != terms.facility.channels
+// Fails as a claim would if it were begun now, by the same session.
+fn fresh_terms(caller: SignedIn<Text>, facility_id: Str, event_id: Str) -> Terms {
+  state = database.state()
+  access.check_still_claimant(state, database.members(), caller, facility_id)
+  terms_for(state, caller, facility_id, event_id, Clock.now())
 }
 
 fn facility_changed() -> error.Error {

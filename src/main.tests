@@ -1270,7 +1270,8 @@ fn make_changes(changes: [Change], grid: TestClient, ann: TestClient, mill: Str,
   if changes.has(:logged_out) { expect ann.post("/logout", "").status() == 204 }
 }
 
-// Returns the reply to a form that takes 20 s to arrive, halfway through which `changes` are made.
+// Returns the reply to a form, and its path. `changes` are made when half of it has arrived. It's
+// sent before the server's own check of sessions comes round, which would cut it off.
 fn send_during(
   changes: [Change],
   form: [multipart.Part],
@@ -1281,8 +1282,8 @@ fn send_during(
   path = short_claim_path(grid, mill)
   if changes.has(:dismissed_as_auditor) { expect grid.put("/auditors/ann", "").status() == 204 }
   replies = tasks.map_index(2, i => {
-    if i == 0 { return some(send_form(ann.with_slow_body(20s), path, form)) }
-    wait(10s)
+    if i == 0 { return some(send_form(ann.with_slow_body(4s), path, form)) }
+    wait(2s)
     make_changes(changes, grid, ann, mill, path)
     none
   })
@@ -1341,6 +1342,9 @@ test "after any two changes, a claim that could no longer be begun is refused as
     if not could_begin {
       fresh = send_form(ann, path, form)
       expect reply.status() == fresh.status() and reply.body == fresh.body
+      if reply.status() == 401 {
+        expect reply.header("www-authenticate").starts_with("Bearer ")
+      }
     } else if attempt is :without_log {
       expect reply.status() == 400
     } else if changes.has(:new_channel) {
@@ -1360,6 +1364,23 @@ test "after any two changes, a claim that could no longer be begun is refused as
     } else {
       expect count_files_containing("15:00,1000") == 0
     }
+  })
+}
+
+test "a long upload is cut off if its session ends" {
+  with_server(() => {
+    (grid, ann) = (log_in("grid"), sign_up("ann"))
+    path = claim_path(grid, register(grid, "ann"))
+    statuses = tasks.map_index(2, i => {
+      if i == 0 {
+        return claim_july(ann.with_timeout(5m).with_slow_body(2m), path).status()
+      }
+
+      wait(10s)
+      ann.post("/logout", "").status()
+    })
+
+    expect statuses == [504, 204] and count_writes_containing("Chiller") == 0
   })
 }
 
