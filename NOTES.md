@@ -1,10 +1,9 @@
 # Notes
 
 ## Open questions
-1. Should every member see an event's whole totals? The ticket on an event's claims doesn't say whose
-   claims a caller is shown. Showing them all would break rule 7, since anyone may sign up, and even a
-   total gives a claim away when it changes. So a manager's totals and list have only their own
-   facilities, and can be less than the operator's.
+1. Should a second header be recognized by any cell but `start`? After `channel,start,wh`, a joined export
+   that begins `channel,time,kwh` has no second header by the ticket's rule. So that row is ignored, and
+   the kWh under it are still read as Wh.
 
 ## Rules that must always hold
 1. A claim is accepted only if, across all its files, each of the facility's channels has exactly one

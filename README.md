@@ -151,6 +151,22 @@ deletes them. If no claim has ever been accepted, they wait for the first start 
 
 - A repeated hour that's listed once without offsets is taken as its first pass. If the meter really
   kept the second, an event that ends within the first is paid from the wrong readings.
+- A file that doesn't contradict itself is taken at its word, even if that overpays:
+  - With no `channel` column, two files may be sent in each other's fields, or one for both an import and
+    an export.
+  - Rows of a channel that isn't registered are ignored without a warning. If the facility has none,
+    every row counts as energy, whatever its `channel` says.
+  - An `end` column is ignored, so a five-minute reading counts as a whole quarter-hour's.
+  - A last line needs no line ending, so one that's cut short in its amount has a smaller amount.
+  - Any UTC offset is believed, so the range `09:30-09:45` is read as 09:30 at UTC-09:45.
+- A quoted cell may hold a line break. So two ditto marks (`"`) in a log's notes make one cell of what lies
+  between them, and a period there isn't checked.
+- A facility that's registered twice can be paid twice, and neither can be removed.
+- No claim can be voided. One for an event that was called by mistake keeps that event from being
+  withdrawn, and keeps the facility out of any other at the same time.
+- A facility that has kept 100,000 files gets 507 for its later claims, and no route frees any.
+- Members' names may look alike, as with a Cyrillic `а` in `аnn`, so type a manager's name and don't paste
+  it.
 - The operator or an auditor may manage a facility. So the operator can set their own baseline and
   claim against it, and an auditor can claim for a facility that they audit.
 - A sheet is written from its saved figures at each download, so new time zone rules can relabel its

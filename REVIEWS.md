@@ -1,5 +1,9 @@
 # Reviews
 
+The owner has closed all 19 of the questions below. Questions 1 and 14, and the `unit` half of 15, are now
+refusals. The rest stay as they worked, and are in README.md or NOTES.md. Both bugs are fixed, within the
+limit in README.md's Memory.
+
 ## 2027-01-07, at 0015925: no bug found
 
 ### What I tried
