@@ -209,7 +209,7 @@ The proofs that follow take the store and sign-in on trust.
   the same 404, whether or not the facility or the claim exists.
 - The check that lets a claim in passes just for the manager, once the event is over, if no earlier
   claim is found for that time. Finding one is only tested, and so is making that check before an
-  upload and again as it's saved.
+  upload, once it has arrived and again as it's saved.
 
 **An event's totals and list are partly proved** (src/event_claims.stet):
 - The totals of all the facilities are worked out only for an auditor or the operator. That those
@@ -222,6 +222,9 @@ The proofs that follow take the store and sign-in on trust.
 **An upload is proved to count as under way while its verdict is being sent** (src/main.stet). That a
 member may have just four, and so can't fill the memory with unread rejections, is only tested.
 
+**A claim's files are proved to be written only after it has passed the check for memory,** in its own turn
+(src/main.stet). That the check asks for enough, and so no file is left behind, is only tested.
+
 **Checked on every save, but not proved:** no facility is credited twice for a quarter-hour, only its
 manager adds a claim, and only the operator changes events and facilities.
 
@@ -232,6 +235,10 @@ manager adds a claim, and only the operator changes events and facilities.
 - That a claim isn't saved with an old baseline, if that changes during its upload.
 - Taking the files out of the form, and parsing them so that no row or period is dropped or misread.
   That includes which channel a field or a row names.
+- That a file is refused at the line where its channel, its unit or a second header disagrees, and that
+  its readings are otherwise credited as it says. Drawn files are compared with a plain model.
+- That a claim which could no longer be begun is refused as a fresh one is, after any two of the changes
+  that can happen during an upload.
 - Which lists of channels can be registered, and that an update keeps them.
 - That data from before channels opens, and gives the same sheets.
 - Reading and writing local times, including days of 92 and 100 quarter-hours and the repeated hour.
@@ -245,3 +252,5 @@ manager adds a claim, and only the operator changes events and facilities.
 - That no reply, list or count tells another manager of a facility or its claims. How long a reply
   takes isn't covered.
 - The largest claims, with no channels and with 12, which test/run.stet sends to the built server.
+- That claims refused for memory leave no files. test/full_memory.stet fills the built server with each
+  largest kind of claim, and slow/full_gibibyte.stet, which the gate doesn't run, fills 1 GiB.
