@@ -122,8 +122,8 @@ last columns are just `file`, `file_name` and `line`.
 
 ## Memory
 
-Accepted claims stay in memory for good, and only their files are kept on the disk alone. They may fill
-about three quarters of `STET_MEMORY`, which is all of the machine's memory unless it's set.
+Accepted claims stay in memory for good, though their files don't. They may fill about three quarters
+of `STET_MEMORY`, which is the container's or the machine's memory unless it's set.
 
 | Claims of | That fit in `STET_MEMORY=1G` |
 |-|-|

@@ -44,7 +44,7 @@ claim never uses http.Stream.write except [
 claim never uses http.Stream.write_shared except [attachments.send, http.Stream.send_with]
 claim before http.Stream.send_with() inside slots.try_run, attachments.send { true }
 
-// No file is written unless there's memory to finish saving it, since it might never be deleted.
+// Every file is written after a check for memory, since a save that's stopped can't delete it.
 claim never uses attachments.receive
 claim never uses attachments.receive_only
 claim never uses attachments.create
