@@ -1,10 +1,5 @@
 # Notes
 
-## Open questions
-1. Should a second header be recognized by any cell but `start`? After `channel,start,wh`, a joined export
-   that begins `channel,time,kwh` has no second header by the ticket's rule. So that row is ignored, and
-   the kWh under it are still read as Wh.
-
 ## Rules that must always hold
 1. A claim is accepted only if, across all its files, each of the facility's channels has exactly one
    reading in each quarter-hour of the event: 100 on a fall-back day, and 92 on a spring-forward day.

@@ -156,6 +156,8 @@ deletes them. If no claim has ever been accepted, they wait for the first start 
     an export.
   - Rows of a channel that isn't registered are ignored without a warning. If the facility has none,
     every row counts as energy, whatever its `channel` says.
+  - Only a cell that says `start` marks a second header. So a joined export that calls that column
+    something else, as in `channel,time,kwh` after `channel,start,wh`, may be read in the first one's unit.
   - An `end` column is ignored, so a five-minute reading counts as a whole quarter-hour's.
   - A last line needs no line ending, so one that's cut short in its amount has a smaller amount.
   - Any UTC offset is believed, so the range `09:30-09:45` is read as 09:30 at UTC-09:45.
