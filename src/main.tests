@@ -15,21 +15,9 @@ import server/scenarios {
 }
 import server/two_worlds
 import ./helpers
+import ./scenes/setup { listed_facilities, log_in, sign_up, with_server }
 
 with scenarios
-
-fn with_server(scenario: fn()) {
-  scenarios.run(main, settings: ["OPERATOR_NAME=grid", "OPERATOR_PASSWORD=grid password"], scenario)
-}
-
-fn sign_up(name: Str) -> TestClient {
-  as_user(name).with_login(anonymous().post("/join", "name={name}&password={name}+password", :form))
-}
-
-fn log_in(name: Str) -> TestClient {
-  as_user(name)
-    .with_login(anonymous().post("/login", "name={name}&password={name}+password", :form))
-}
 
 fn call_event(
   client: TestClient,
@@ -39,84 +27,6 @@ fn call_event(
 ) -> Reply {
   event = json.object().put("name", "Peak").put("time_zone", time_zone)
   client.post("/events", event.put("start", from).put("end", to).finish())
-}
-
-// ## Events
-
-test "a whole day has 96 quarter-hours, or 100 or 92 when the clocks change" {
-  with_server(() => {
-    grid = log_in("grid")
-    expect call_event(grid, "2026-07-14T00:00", "2026-07-15T00:00").int_at("interval_count") == 96
-    expect call_event(grid, "2026-03-08T00:00", "2026-03-09T00:00").int_at("interval_count") == 92
-
-    fall_back = call_event(grid, "2026-11-01T00:00", "2026-11-02T00:00")
-    expect fall_back.int_at("interval_count") == 100
-    expect fall_back.text_at("start") == "2026-11-01T00:00:00-04:00"
-    expect fall_back.text_at("end") == "2026-11-02T00:00:00-05:00"
-
-    // These clocks go back by only half an hour.
-    island = call_event(grid, "2026-04-05T00:00", "2026-04-06T00:00", "Australia/Lord_Howe")
-    expect island.int_at("interval_count") == 98
-  })
-}
-
-test "an event has to start and end on quarter-hours that aren't in doubt" {
-  with_server(() => {
-    grid = log_in("grid")
-    for (from, to, field) in [
-      ("noon", "2026-07-14T16:00", "start"),
-      ("2026-07-14T15:05", "2026-07-14T16:00", "start"),
-      ("2026-07-14T15:00", "2026-07-14T16:00:00.001", "end"),
-      ("2026-07-14T15:00", "2026-07-14T15:00", "end"),
-      ("2026-07-01T00:00", "2026-08-01T06:15", "end"),
-      ("2026-11-01T01:30", "2026-11-01T04:00", "start"),
-      ("2026-03-08T00:00", "2026-03-08T02:30", "end"),
-    ] {
-      reply = call_event(grid, from, to)
-      expect reply.status() == 400 and reply.text_at("field") == field
-    }
-
-    expect call_event(grid, "2026-07-14T15:00", "2026-07-14T16:00", "Mars").status() == 400
-    expect call_event(grid, "2026-07-01T00:00", "2026-08-01T06:00").int_at("interval_count") == 3000
-    second_pass = call_event(grid, "2026-11-01T01:30-05:00", "2026-11-01T02:00")
-    expect second_pass.int_at("interval_count") == 2
-  })
-}
-
-test "an event isn't called in a year whose times can't be written" {
-  with_server(() => {
-    grid = log_in("grid")
-    for (from, to) in [
-      ("0000-01-01T00:00+14:00", "0000-01-01T01:00+14:00"),
-      ("1826-07-14T15:00-04:00", "1826-07-14T16:00-04:00"),
-      ("9999-12-31T23:00", "9999-12-31T24:00"),
-    ] {
-      reply = call_event(grid, from, to)
-      expect reply.status() == 400 and reply.text_at("field") == "start"
-    }
-  })
-}
-
-test "only the operator calls an event" {
-  with_server(() => {
-    expect call_event(sign_up("ann"), "2026-07-14T15:00", "2026-07-14T16:00").status() == 403
-    expect call_event(anonymous(), "2026-07-14T15:00", "2026-07-14T16:00").status() == 401
-  })
-}
-
-test "any member can page through the events, newest first" {
-  with_server(() => {
-    (grid, ann) = (log_in("grid"), sign_up("ann"))
-    older = call_event(grid, "2026-07-14T15:00", "2026-07-14T16:00")
-    newer = call_event(grid, "2026-07-15T15:00", "2026-07-15T16:00")
-
-    page = ann.get("/events?limit=1")
-    expect page.json_at("items") == "[{newer.body}]"
-    expect ann.get("/events?from={page.text_at("next")}").json_at("items") == "[{older.body}]"
-    expect ann.get("/events/{older.text_at("id")}").body == older.body
-    expect ann.get("/events/unknown").status() == 404
-    expect anonymous().get("/events").status() == 401
-  })
 }
 
 // ## Facilities
@@ -145,53 +55,6 @@ fn register(grid: TestClient, manager: Str) -> Text {
   "/facilities/{grid.post("/facilities", details(manager)).text_at("id")}"
 }
 
-test "a facility is seen by its manager and the operator, and changed only by the operator" {
-  with_server(() => {
-    (grid, ann, bo) = (log_in("grid"), sign_up("ann"), sign_up("bo"))
-    mill = register(grid, "ann")
-    shown = with_channels(details("ann"), "[]")
-    expect ann.get(mill).body == shown and grid.get(mill).body == shown
-    expect ann.get("/facilities").text_at("items.0.name") == "ann's mill"
-    expect grid.get("/facilities").int_at("items.size") == 1
-    expect bo.get(mill).status() == 404 and bo.get("/facilities").int_at("items.size") == 0
-    expect ann.put(mill, details("ann", 9000)).status() == 403
-
-    expect grid.put(mill, details("bo", 9000)).status() == 204
-    expect bo.get(mill).body == with_channels(details("bo", 9000), "[]")
-    expect ann.get(mill).status() == 404 and ann.get("/facilities").int_at("items.size") == 0
-  })
-}
-
-test "the operator pages through every facility, and a manager through their own" {
-  with_server(() => {
-    (grid, ann, _) = (log_in("grid"), sign_up("ann"), sign_up("bo"))
-    paths = ["ann", "bo", "ann"].map(manager => register(grid, manager))
-    expect listed_facilities(grid) == paths
-    expect listed_facilities(ann) == [paths[0], paths[2]]
-  })
-}
-
-// Returns their paths, asking for one at a time.
-fn listed_facilities(client: TestClient) -> List<Text> {
-  var paths = List<Text>(), from = ""
-  loop {
-    page = client.get("/facilities?limit=1&from={from}")
-    if page.int_at("items.size") > 0 { paths.push("/facilities/{page.text_at("items.0.id")}") }
-    if page.json_at("next") == "null" { return paths }
-    from = page.text_at("next")
-  }
-}
-
-test "a facility needs a member to manage it, and a whole day's baseline" {
-  with_server(() => {
-    (grid, _) = (log_in("grid"), sign_up("ann"))
-    expect grid.post("/facilities", details("nobody")).text_at("field") == "manager"
-    expect grid.post("/facilities", details("ann", amounts: 95)).text_at("field") == "baseline_wh"
-    expect grid.post("/facilities", details("ann", -1)).status() == 400
-    expect grid.put("/facilities/unknown", details("ann")).status() == 404
-  })
-}
-
 // Writes channels as JSON, from their names and directions.
 fn channel_list(listed: [(Str, Str)]) -> Text {
   entries = listed.map(((name, direction)) => {
@@ -205,66 +68,10 @@ fn three_channels() -> Text {
   channel_list([("main", "import"), ("annex", "import"), ("solar", "export")])
 }
 
-fn many_channels(count: Size) -> Text {
-  names = List<Text>.filled_by(count, i => "c{i}")
-  channel_list(names.map(name => (name[..], "import")))
-}
-
 // Registers a facility of Ann's whose baseline is always 5,000 Wh, and returns its path.
 fn register_channels(grid: TestClient, channels: Str = three_channels()) -> Text {
   reply = grid.post("/facilities", with_channels(details("ann", 5000), channels))
   "/facilities/{reply.text_at("id")}"
-}
-
-test "a facility and its form show its channels, which an update keeps unless it has others" {
-  with_server(() => {
-    (grid, ann) = (log_in("grid"), sign_up("ann"))
-    mill = register_channels(grid)
-    form = "{claim_path(grid, mill)}/form"
-    expect [mill, form].all(at => ann.get(at).json_at("channels") == three_channels())
-
-    expect grid.put(mill, details("ann", 6000)).status() == 204
-    expect ann.get(mill).body == with_channels(details("ann", 6000), three_channels())
-
-    for channels in [
-      channel_list([("solar", "export"), ("main", "import"), ("Main", "import")]),
-      channel_list([("_", "import"), ("0-Az_9-", "import"), ("n".repeat(32), "export")]),
-      many_channels(12),
-      "[]",
-    ] {
-      expect grid.put(mill, with_channels(details("ann"), channels)).status() == 204
-      expect [mill, form].all(at => ann.get(at).json_at("channels") == channels)
-    }
-  })
-}
-
-test "channels that break a rule are refused" {
-  bad_names: List<Text> = ["a.b", "", "-a", " a", "a\n", "é", "n".repeat(33)]
-  bad_lists: List<Text> = [
-    channel_list([("main", "import"), ("main", "import")]),
-    channel_list([("main", "import"), ("annex", "import"), ("main", "export")]),
-    channel_list([("solar", "export")]),
-    channel_list([("main", "import"), ("solar", "both")]),
-    channel_list([("main", "Import")]),
-    many_channels(13),
-    `[{"name":"main"}]`,
-    `[{"direction":"import"}]`,
-    `[{"name":"main","direction":"import","unit":"wh"}]`,
-    `[{"name":"main","direction":{"import":null}}]`,
-    `[null]`,
-    "null",
-  ]
-  with_server(() => {
-    (grid, ann) = (log_in("grid"), sign_up("ann"))
-    mill = register_channels(grid)
-    for channels in bad_lists + bad_names.map(name => channel_list([(name, "import")])) {
-      facility = with_channels(details("ann"), channels)
-      expect grid.post("/facilities", facility).status() == 400
-      expect grid.put(mill, facility).status() == 400
-    }
-
-    expect ann.get(mill).json_at("channels") == three_channels()
-  })
 }
 
 // ## Claims

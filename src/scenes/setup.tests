@@ -1,0 +1,103 @@
+// What the scenes share. A scene runs the real server on a simulated network, disk and clock, from
+// 1 March 2027. Each of the other files in this folder has one topic's scenes.
+import json { Json }
+import server/scenarios { Reply, TestClient, anonymous, as_user }
+import ../main
+
+// ## The server and its members
+
+// The operator is called grid.
+pub fn with_server(scene: fn()) {
+  settings = ["OPERATOR_NAME=grid", "OPERATOR_PASSWORD=grid password"]
+  scenarios.run(main.main, settings: settings, scene)
+}
+
+pub fn sign_up(name: Str) -> TestClient {
+  as_user(name).with_login(anonymous().post("/join", "name={name}&password={name}+password", :form))
+}
+
+pub fn log_in(name: Str) -> TestClient {
+  as_user(name)
+    .with_login(anonymous().post("/login", "name={name}&password={name}+password", :form))
+}
+
+// ## Events
+
+// What the operator sends to call an event. The defaults are the usual one.
+pub data Event is Json {
+  name: Text = "Peak",
+  time_zone: Text = "America/New_York",
+  start: Text = "2026-07-14T15:00",
+  end: Text = "2026-07-14T15:45",
+}
+
+pub fn post_event(client: TestClient, event: Event = Event {}) -> Reply {
+  client.post("/events", json.encode(event))
+}
+
+// Returns the new event's path.
+pub fn call_event(grid: TestClient, event: Event = Event {}) -> Text {
+  "/events/{post_event(grid, event).text_at("id")}"
+}
+
+// ## Facilities
+
+pub data Channel is Json { name: Text, direction: Text }
+
+pub fn imported(name: Str) -> Channel { Channel { name, direction: "import" } }
+pub fn exported(name: Str) -> Channel { Channel { name, direction: "export" } }
+
+pub const three_channels: List<Channel> = [imported("main"), imported("annex"), exported("solar")]
+
+pub fn flat_baseline(amount_wh: Int) -> List<Int> { List.filled(96, amount_wh) }
+
+// What the operator sends to register or update a facility. The defaults are the usual one, whose
+// JSON leaves `channels` out.
+pub data Facility is Json {
+  name: Text = "Mill",
+  time_zone: Text = "America/New_York",
+  manager: Text = "ann",
+  baseline_wh: List<Int> = flat_baseline(5000),
+  channels: List<Channel>? = none,
+}
+
+pub fn post_facility(client: TestClient, facility: Facility = Facility {}) -> Reply {
+  client.post("/facilities", json.encode(facility))
+}
+
+// Returns the new facility's path.
+pub fn register(grid: TestClient, facility: Facility = Facility {}) -> Text {
+  "/facilities/{post_facility(grid, facility).text_at("id")}"
+}
+
+pub fn update(client: TestClient, path: Str, facility: Facility) -> Reply {
+  client.put(path, json.encode(facility))
+}
+
+// Returns the paths of those that the client sees, asking for one at a time.
+pub fn listed_facilities(client: TestClient) -> List<Text> {
+  var paths = List<Text>(), from = ""
+  loop {
+    page = client.get("/facilities?limit=1&from={from}")
+    if page.int_at("items.size") > 0 { paths.push("/facilities/{page.text_at("items.0.id")}") }
+    if page.json_at("next") == "null" { return paths }
+    from = page.text_at("next")
+  }
+}
+
+// ## Claims
+
+pub fn id_of(path: Str) -> Str { path.cut_last('/').1 else panic("it's a path") }
+
+// Returns the path of a facility's claim for an event, from their own paths.
+pub fn claim_path(facility: Str, event: Str) -> Text { "{facility}/claims/{id_of(event)}" }
+
+// `mill` and `event` are the paths of a facility and an event, and `path` is that of their claim.
+pub data Scene { grid: TestClient, ann: TestClient, mill: Text, event: Text, path: Text }
+
+// Does all that has to come before Ann can send a claim.
+pub fn set_up_claim(facility: Facility = Facility {}, event: Event = Event {}) -> Scene {
+  (grid, ann) = (log_in("grid"), sign_up("ann"))
+  (mill, called) = (register(grid, facility), call_event(grid, event))
+  Scene { grid, ann, mill, event: called, path: claim_path(mill, called) }
+}
