@@ -1,11 +1,8 @@
 // These tests run the real server on a simulated network, disk and clock, from 1 March 2027.
-import codec
-import csv
 import json
 import multipart
 import net
 import runtime
-import sha256
 import tasks
 import server/access_test { Customer }
 import server/request_search
@@ -15,7 +12,7 @@ import server/scenarios {
 }
 import server/two_worlds
 import ./helpers
-import ./scenes/setup { listed_facilities, log_in, sign_up, with_server }
+import ./scenes/setup { listed_facilities, log_in, record_paths, sheet_of, sign_up, with_server }
 
 with scenarios
 
@@ -111,267 +108,9 @@ fn claim_july(client: TestClient, path: Str) -> Reply {
   upload(client, path, [july_file()], july_log)
 }
 
-test "a claim for a whole day is accepted when the clocks change, and survives a crash" {
-  (day, from, to, size) = each(
-    (helpers.fall_back_day(), "2026-11-01T00:00", "2026-11-02T00:00", 100),
-    (helpers.spring_forward_day(), "2026-03-08T00:00", "2026-03-09T00:00", 92),
-  )
-  with_server(() => {
-    (grid, ann) = (log_in("grid"), sign_up("ann"))
-    path = claim_path(grid, register(grid, "ann"), from, to)
-    file = helpers.meter_file(day, i => if i == 0 { 5000 } else { 990 })
-    reply = upload(ann, path, [file], "shed,restored\n{from},{to}")
-    expect reply.status() == 201 and reply.int_at("interval_count") == size
-    expect reply.int_at("reduction_wh") == (size - 1) * 10
-    expect reply.text_at("submitted_by") == "ann" and reply.int_at("files.0.bytes") == file.size
-
-    kill()
-    start([])
-    expect ann.get(path).body == reply.body
-  })
-}
-
-test "a rejected claim lists its faults, isn't kept, and can be sent again" {
-  with_server(() => {
-    (grid, ann) = (log_in("grid"), sign_up("ann"))
-    path = claim_path(grid, register(grid, "ann"))
-    file = july_file().replace("15:15", "15:30")
-    reply = upload(ann, path, [file], july_log.replace("16:00", "16:01"))
-    expect reply.status() == 422 and reply.text_at("error") == "claim_rejected"
-    expect reply.json_at("missing") == `["2026-07-14T15:15:00-04:00"]`
-    expect reply.text_at("doubled.0.start") == "2026-07-14T15:30:00-04:00"
-    expect reply.text_at("outside_event.0.restored") == "2026-07-14T16:01:00-04:00"
-    expect ann.get(path).status() == 404
-    expect ann.post(path, `{}`).status() == 415
-    expect claim_july(ann, path).int_at("reduction_wh") == 1600
-  })
-}
-
-test "only the manager claims, and only once the event is over" {
-  with_server(() => {
-    (grid, ann, bo) = (log_in("grid"), sign_up("ann"), sign_up("bo"))
-    mill = register(grid, "ann")
-    path = claim_path(grid, mill)
-    expect claim_july(bo, path).status() == 404 and claim_july(grid, path).status() == 403
-    expect claim_july(ann, "{mill}/claims/unknown").status() == 404
-
-    under_way = claim_path(grid, mill, "2027-03-01T09:00Z", "2027-03-01T09:15Z")
-    expect claim_july(ann, under_way).text_at("error") == "event_not_over"
-  })
-}
-
-test "a facility can't claim the same time twice, even through another event" {
-  with_server(() => {
-    (grid, ann) = (log_in("grid"), sign_up("ann"))
-    (mill, dairy) = (register(grid, "ann"), register(grid, "ann"))
-    path = claim_path(grid, mill)
-    expect claim_july(ann, path).status() == 201
-    expect claim_july(ann, path).text_at("error") == "already_claimed"
-    overlapping = claim_path(grid, mill, "2026-07-14T15:30", "2026-07-14T17:00")
-    expect claim_july(ann, overlapping).text_at("error") == "already_claimed"
-
-    expect claim_july(ann, path.replace(mill, dairy)).status() == 201
-    next_hour = claim_path(grid, mill, "2026-07-14T16:00", "2026-07-14T17:00")
-    expect upload(ann, next_hour, [july_file()], "shed,restored\n2026-07-14 16:00,2026-07-14 17:00")
-        .status()
-      == 201
-  })
-}
-
-test "the form lists the event's quarter-hours on the facility's own clock" {
-  with_server(() => {
-    (grid, ann) = (log_in("grid"), sign_up("ann"))
-    mill = register(grid, "ann")
-    expect grid.put(mill, details("ann", 700, time_zone: "America/Chicago")).status() == 204
-    path = claim_path(grid, mill)
-
-    form = ann.get("{path}/form")
-    expect form.int_at("intervals.size") == 4
-    expect form.json_at("intervals.0") == `{"start":"2026-07-14T14:00:00-05:00","baseline_wh":700}`
-
-    // The files are read by that clock too.
-    expect claim_july(ann, path).int_at("outside_event.size") == 1
-    log = "shed,restored\n2026-07-14 14:00,2026-07-14 15:00"
-    expect upload(ann, path, [july_file()], log).int_at("reduction_wh") == 400
-    expect ann.get("{path}/form").text_at("error") == "already_claimed"
-  })
-}
-
-test "the operator can withdraw an event until it has a claim" {
-  with_server(() => {
-    (grid, ann) = (log_in("grid"), sign_up("ann"))
-    mill = register(grid, "ann")
-    (mistaken, real) = (claim_path(grid, mill), claim_path(grid, mill))
-    expect ann.delete(event_of(mistaken)).status() == 403
-    expect grid.delete(event_of(mistaken)).status() == 204
-    expect grid.delete(event_of(mistaken)).status() == 404
-    expect claim_july(ann, mistaken).status() == 404 and claim_july(ann, real).status() == 201
-    expect grid.delete(event_of(real)).text_at("error") == "has_claims"
-  })
-}
-
 fn event_of(path: Str) -> Text { "/events/{id_of(path)}" }
 
 fn id_of(path: Str) -> Str { path.cut_last('/').1 else panic("it's a path") }
-
-// ## Records
-
-fn sheet_of(client: TestClient, path: Str) -> List<List<Text>> {
-  csv.rows(client.get("{path}/settlement.csv").body, ',') catch e { panic("{e}") }
-}
-
-test "the sheet traces each interval to its line, and a later baseline doesn't change it" {
-  with_server(() => {
-    (grid, ann) = (log_in("grid"), sign_up("ann"))
-    mill = register(grid, "ann")
-    path = claim_path(grid, mill, "2026-11-01T01:30-04:00", "2026-11-01T01:15-05:00")
-    files: List<Text> = [
-      "start,kwh\n2026-11-01T06:00Z,0.25",
-      "start,wh\n2026-11-01 01:15,7\n2026-11-01 01:30,900\n2026-11-01 01:45,1200",
-    ]
-    log = "shed,restored\n2026-11-01T05:30Z,2026-11-01T06:15Z"
-    expect upload(ann, path, files, log).int_at("reduction_wh") == 850
-
-    expect grid.put(mill, details("ann", 5, time_zone: "Asia/Tokyo")).status() == 204
-    expect sheet_of(ann, path).map(row => row.join(",")) == [
-      "start,baseline_wh,used_wh,reduction_wh,file,file_name,line",
-      "2026-11-01T01:30:00-04:00,1000,900,100,2,meter.csv,3",
-      "2026-11-01T01:45:00-04:00,1000,1200,0,2,meter.csv,4",
-      "2026-11-01T01:00:00-05:00,1000,250,750,1,meter.csv,2",
-    ]
-    expect ann.get("{mill}/claims").json_at("items") == "[{ann.get(path).body}]"
-  })
-}
-
-test "the form and the sheet take each baseline from the facility's clock, as that goes back" {
-  with_server(() => {
-    (grid, ann) = (log_in("grid"), sign_up("ann"))
-    mill = register(grid, "ann")
-    rising = helpers.rising_baseline().map(amount => Int(amount))
-    expect grid.put(mill, details_with("ann", rising, "America/Chicago")).status() == 204
-
-    // The event is called in New York, whose clocks went back an hour before Chicago's.
-    path = claim_path(grid, mill, "2026-11-01T01:30-05:00", "2026-11-01T02:30")
-    expected: List<Text> = [
-      "2026-11-01T01:30:00-05:00,1060,100,960",
-      "2026-11-01T01:45:00-05:00,1070,1065,5",
-      "2026-11-01T01:00:00-06:00,1040,1065,0",
-      "2026-11-01T01:15:00-06:00,1050,400,650",
-    ]
-
-    form = ann.get("{path}/form")
-    expect form.int_at("intervals.size") == 4
-    for i, row in expected {
-      (start_at, baseline_at) = ("intervals.{i}.start", "intervals.{i}.baseline_wh")
-      expect row.starts_with("{form.text_at(start_at)},{form.int_at(baseline_at)},")
-    }
-
-    file = """
-      start,wh
-      2026-11-01 01:30,100
-      2026-11-01 01:45,1065
-      2026-11-01 01:00,1065
-      2026-11-01 01:15,400
-      """
-    log = "shed,restored\n2026-11-01T06:30Z,2026-11-01T07:30Z"
-    expect upload(ann, path, [file], log).int_at("reduction_wh") == 1615
-    expect sheet_of(ann, path)[1..].map(row => row[..4].join(",")) == expected
-  })
-}
-
-test "the summary, the sheet and the downloads agree about which file is which" {
-  with_server(() => {
-    (grid, ann) = (log_in("grid"), sign_up("ann"))
-    path = claim_path(grid, register(grid, "ann"))
-    sent: List<(Text, Text, Text)> = [
-      ("intervals", "late.csv", "start,wh\n2026-07-14 15:30,3\n2026-07-14 15:45,4"),
-      ("log", "log.csv", july_log),
-      ("intervals", "early.csv", "start,wh\n2026-07-14 15:15,2\n2026-07-14 15:00,1"),
-    ]
-    parts = sent.map(part => multipart.Part.file(part.0, part.1, "text/csv", part.2))
-    began = Clock.now()
-    summary = send_form(ann, path, parts)
-    expect began <= helpers.moment(summary.text_at("accepted_at")) <= Clock.now()
-
-    for i, (kind, name, content) in sent {
-      listed = json.object().put("file", i + 1).put("kind", kind).put("name", name)
-      digest = codec.hex(sha256.sha256(content))
-      expect summary.json_at("files.{i}")
-        == listed.put("bytes", content.size).put("sha256", digest).finish()
-
-      download = grid.get("{path}/files/{i + 1}")
-      expect download.body == content and download.header("content-disposition").contains(name)
-    }
-
-    expect sheet_of(grid, path)[1..].map(row => row[4..].join(","))
-      == ["3,early.csv,3", "3,early.csv,2", "1,late.csv,2", "1,late.csv,3"]
-  })
-}
-
-test "files come back byte for byte, and a file's name can't run as a formula" {
-  with_server(() => {
-    (grid, ann) = (log_in("grid"), sign_up("ann"))
-    path = claim_path(grid, register(grid, "ann"))
-    log = concat([
-      "\u{feff}equipment,shed,restored\r\nK",
-      [0xfc],
-      "hler,2026-07-14 15:00,2026-07-14 15:01",
-    ])
-    form = multipart.encode([
-      :file("log", "../../store/journal", "text/html", log),
-      :file("intervals", "=1+1", "text/csv", july_file()),
-    ]) catch e {
-      panic("{e}")
-    }
-
-    sender = ann.with_header("content-type", form.content_type)
-    expect sender.call_with_bytes("POST", path, form.body).text_at("files.0.kind") == "log"
-
-    expect grid.get("{path}/files/1").bytes() == log
-    expect grid.get("{path}/files/2").body == july_file()
-    expect ["0", "3"].all(number => grid.get("{path}/files/{number}").status() == 404)
-    expect sheet_of(grid, path)[1][5] == "'=1+1"
-  })
-}
-
-test "a facility's records go to its new manager, and nobody else" {
-  with_server(() => {
-    (grid, ann, bo) = (log_in("grid"), sign_up("ann"), sign_up("bo"))
-    mill = register(grid, "ann")
-    path = claim_path(grid, mill)
-    expect claim_july(ann, path).status() == 201
-
-    records = record_paths(mill, path)
-    expect records.all(at => ann.get(at).status() == 200 and bo.get(at).status() == 404)
-    expect grid.put(mill, details("bo")).status() == 204
-    expect records.all(at => ann.get(at).status() == 404 and bo.get(at).status() == 200)
-  })
-}
-
-fn record_paths(facility: Str, path: Str) -> List<Text> {
-  [facility, "{facility}/claims", path, "{path}/settlement.csv", "{path}/files/1"]
-}
-
-test "an auditor sees every record until they're dismissed, and changes nothing" {
-  with_server(() => {
-    (grid, ann, cy) = (log_in("grid"), sign_up("ann"), sign_up("cy"))
-    mill = register(grid, "ann")
-    path = claim_path(grid, mill)
-    expect cy.put("/auditors/cy", "").status() == 403
-    expect grid.put("/auditors/cy", "").status() == 204
-    expect claim_july(cy, path).status() == 403 and claim_july(ann, path).status() == 201
-
-    expect cy.get("/facilities").int_at("items.size") == 1
-    expect record_paths(mill, path).all(at => cy.get(at).status() == 200)
-    expect cy.put(mill, details("cy")).status() == 403
-      and cy.put("/auditors/ann", "").status() == 403
-
-    expect grid.delete("/auditors/cy").status() == 204
-    expect record_paths(mill, path).all(at => cy.get(at).status() == 404)
-    expect grid.put("/auditors/nobody", "").status() == 404
-    expect grid.delete("/auditors/grid").status() == 403
-  })
-}
 
 // ## Claims from several channels
 

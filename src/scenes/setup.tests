@@ -1,7 +1,19 @@
 // What the scenes share. A scene runs the real server on a simulated network, disk and clock, from
 // 1 March 2027. Each of the other files in this folder has one topic's scenes.
+//
+// This is the usual claim, which earns 9,500 Wh:
+//
+//     with_server(() => {
+//       Scene { ann, path, .. } = set_up_claim()
+//       expect send_claim(ann, path).status() == 201
+//     })
+//
+// To vary it, give `set_up_claim` another `Facility` or `Event`, or give `send_claim` other files.
+import csv
 import json { Json }
+import multipart
 import server/scenarios { Reply, TestClient, anonymous, as_user }
+import ../helpers
 import ../main
 
 // ## The server and its members
@@ -100,4 +112,65 @@ pub fn set_up_claim(facility: Facility = Facility {}, event: Event = Event {}) -
   (grid, ann) = (log_in("grid"), sign_up("ann"))
   (mill, called) = (register(grid, facility), call_event(grid, event))
   Scene { grid, ann, mill, event: called, path: claim_path(mill, called) }
+}
+
+// One of a claim form's files.
+pub data File { field: Text, name: Text, content: List<u8>, content_type: Text = "text/csv" }
+
+// Returns an interval file's text, with a row for each amount from 15:00 on 14 July.
+pub fn afternoon(amounts: [Int]) -> Text {
+  rows =
+    List<Text>.filled_by(amounts.size, i => "2026-07-14 15:{(15 * i).zero_pad(2)},{amounts[i]}\n")
+  "start,wh\n" + rows.join("")
+}
+
+// Returns an interval file's text, with 600 Wh in each quarter-hour of 14 July.
+pub fn whole_day() -> Text {
+  day = helpers.span("2026-07-14T00:00:00-04:00", "2026-07-15T00:00:00-04:00")
+  helpers.meter_file(day, _ => 600)
+}
+
+pub const usual_readings: Text = afternoon([1000, 4000, 500])
+
+pub fn interval_file(
+  content: [u8] = usual_readings,
+  field: Str = "intervals",
+  name: Str = "m.csv",
+) -> File {
+  File { field, name, content: copy content }
+}
+
+// A scene looks for this on the disk, to see whether a claim's files were written.
+pub const log_header = "shed,restored"
+
+// Each period is a row, as in "2026-07-14 15:00,2026-07-14 15:45".
+pub fn log_file(periods: Str = "2026-07-14 15:00,2026-07-14 15:45") -> File {
+  File { field: "log", name: "log.csv", content: concat(["{log_header}\n{periods}\n"]) }
+}
+
+// Its one period spans the event.
+pub fn log_for(event: Event) -> File { log_file("{event.start},{event.end}") }
+
+pub fn usual_form() -> List<File> { [interval_file(), log_file()] }
+
+pub fn encode_form(form: [File]) -> multipart.EncodedForm {
+  parts = form.map(it => multipart.Part.file(it.field, it.name, it.content_type, it.content))
+  multipart.encode(parts) catch e { panic("{e}") }
+}
+
+pub fn send_claim(client: TestClient, path: Str, form: [File] = usual_form()) -> Reply {
+  encoded = encode_form(form)
+  sender = client.with_header("content-type", encoded.content_type)
+  sender.call_with_bytes("POST", path, encoded.body)
+}
+
+// ## An accepted claim's records
+
+// Returns the path of each kind of record that a facility has, once it has the claim at `path`.
+pub fn record_paths(facility: Str, path: Str) -> List<Text> {
+  [facility, "{facility}/claims", path, "{path}/settlement.csv", "{path}/files/1"]
+}
+
+pub fn sheet_of(client: TestClient, path: Str) -> List<List<Text>> {
+  csv.rows(client.get("{path}/settlement.csv").body, ',') catch e { panic("{e}") }
 }
