@@ -12,7 +12,9 @@ import server/scenarios {
 }
 import server/two_worlds
 import ./helpers
-import ./scenes/setup { listed_facilities, log_in, record_paths, sheet_of, sign_up, with_server }
+import ./scenes/setup {
+  has_sheet, listed_facilities, log_in, record_paths, sheet_of, sign_up, with_server,
+}
 
 with scenarios
 
@@ -147,262 +149,6 @@ fn send_files(
   log = "shed,restored\n{period}\n"
   parts = files.map(file => multipart.Part.file(file.0, file.1, "text/csv", file.2))
   send_form(client, path, parts + [:file("log", "log.csv", "text/csv", log)])
-}
-
-const three_channel_sheet = """
-  start,baseline_wh,used_wh,reduction_wh,main.import_wh,main.file,main.file_name,main.line,annex.import_wh,annex.file,annex.file_name,annex.line,solar.export_wh,solar.file,solar.file_name,solar.line
-  2026-07-14T15:00:00-04:00,5000,1200,3800,1000,1,m.csv,2,200,2,a.csv,2,0,3,s.csv,2
-  2026-07-14T15:15:00-04:00,5000,5200,0,4000,1,m.csv,3,1500,2,a.csv,3,300,3,s.csv,3
-  2026-07-14T15:30:00-04:00,5000,0,5000,500,1,m.csv,4,100,2,a.csv,4,2000,3,s.csv,4
-  """
-
-test "a file for each channel is settled, and no later change of channels alters its record" {
-  with_server(() => {
-    (grid, ann) = (log_in("grid"), sign_up("ann"))
-    mill = register_channels(grid)
-    path = short_claim_path(grid, mill)
-    reply = send_files(ann, path)
-    expect reply.status() == 201 and reply.int_at("interval_count") == 3
-    expect reply.int_at("reduction_wh") == 8800 and reply.text_at("files.2.kind") == "intervals"
-    expect has_sheet(ann, path, three_channel_sheet)
-    expect ann.get("{path}/files/3").body == solar_file().2
-
-    swapped = channel_list([("solar", "import"), ("main", "export")])
-    for (update, shown) in [
-      (details("ann", 6000), three_channels()),
-      (with_channels(details("ann"), "[]"), "[]"),
-      (with_channels(details("ann"), swapped), swapped),
-    ] {
-      expect grid.put(mill, update).status() == 204 and ann.get(mill).json_at("channels") == shown
-      expect ann.get(path).body == reply.body and has_sheet(ann, path, three_channel_sheet)
-
-      kill()
-      start([])
-      expect ann.get(mill).json_at("channels") == shown
-      expect ann.get(path).body == reply.body and has_sheet(ann, path, three_channel_sheet)
-    }
-  })
-}
-
-test "one claim may name channels both in its fields and in its rows" {
-  mixed = """
-    Channel,start,kwh
-    main,2026-07-14 15:00,1
-    annex,2026-07-14 15:00,0.2
-    kvarh,2026-07-14 15:00,-7
-    main,2026-07-14 15:15,4
-    annex,2026-07-14 15:15,1.5
-    MAIN,2026-07-14 15:15,9
-    main,2026-07-14 15:30,0.5
-    annex,2026-07-14 15:30,0.1
-    ,Total,9.3
-    """
-  solar = with_column(solar_file().2, ["channel", "solar", "PV", "solar"])
-  with_server(() => {
-    (grid, ann) = (log_in("grid"), sign_up("ann"))
-    path = short_claim_path(grid, register_channels(grid))
-    reply =
-      send_files(ann, path, [("intervals", "all.csv", mixed), ("intervals.solar", "s.csv", solar)])
-    expect reply.status() == 201 and reply.int_at("reduction_wh") == 8800
-
-    sheet = sheet_of(ann, path)
-    expect sheet.map(row => row[7]) == ["main.line", "2", "5", "8"]
-    expect sheet.map(row => row[11]) == ["annex.line", "3", "6", "9"]
-  })
-}
-
-test "one channel alone is told what the others are missing, and nothing is saved" {
-  with_server(() => {
-    (grid, ann) = (log_in("grid"), sign_up("ann"))
-    path = short_claim_path(grid, register_channels(grid))
-    reply = send_files(ann, path, [main_file()])
-    expect reply.status() == 422 and reply.int_at("channels.size") == 2
-    expect reply.json_at("missing") == "[]" and reply.json_at("doubled") == "[]"
-
-    starts = List<Text>.filled_by(3, i => "2026-07-14T15:{(15 * i).zero_pad(2)}:00-04:00")
-    for i, name in ["annex", "solar"] {
-      entry = json.object().put("name", name).put("missing", starts).put("doubled", List<Text>())
-      expect reply.json_at("channels.{i}") == entry.finish()
-    }
-
-    expect ann.get(path).status() == 404 and count_writes_containing("15:15,4000") == 0
-  })
-}
-
-test "a channel's spare rows don't fill its gap" {
-  annex = "start,wh\n2026-07-14 15:00,200\n" + "2026-07-14 15:15,1500\n".repeat(3)
-  with_server(() => {
-    (grid, ann) = (log_in("grid"), sign_up("ann"))
-    path = short_claim_path(grid, register_channels(grid))
-    files: List<Sent> = [main_file(), ("intervals.annex", "a.csv", annex), solar_file()]
-    reply = send_files(ann, path, files, "2026-07-14 15:00,2026-07-14 15:50")
-    expect reply.status() == 422 and reply.int_at("channels.size") == 1
-    expect reply.text_at("channels.0.name") == "annex"
-    expect reply.json_at("channels.0.missing") == `["2026-07-14T15:30:00-04:00"]`
-    expect reply.int_at("channels.0.doubled.size") == 1
-    expect reply.text_at("channels.0.doubled.0.start") == "2026-07-14T15:15:00-04:00"
-    expect reply.int_at("channels.0.doubled.0.count") == 3
-    expect reply.json_at("channels.0.doubled.0.readings")
-      == `[{"file":2,"name":"a.csv","line":3},{"file":2,"name":"a.csv","line":4}]`
-    expect reply.int_at("outside_event.size") == 1 and reply.int_at("outside_event.0.line") == 2
-  })
-}
-
-test "channels may alternate or follow one another through a fall-back day" {
-  day = helpers.meter_file(helpers.fall_back_day(), _ => 0)
-  times = day.lines()[1..].map(row => row.trim_suffix(",0"))
-  rows = if each(false, true) {
-    times.map(time => "main,{time},3000\nannex,{time},1000\n")
-  } else {
-    times.map(time => "main,{time},3000\n") + times.map(time => "annex,{time},1000\n")
-  }
-
-  with_server(() => {
-    (grid, ann) = (log_in("grid"), sign_up("ann"))
-    mill = register_channels(grid, channel_list([("main", "import"), ("annex", "import")]))
-    path = claim_path(grid, mill, "2026-11-01", "2026-11-02")
-    file = "channel,start,wh\n" + rows.join("")
-    reply = upload(ann, path, [file], "shed,restored\n2026-11-01,2026-11-02")
-    expect reply.status() == 201 and reply.int_at("interval_count") == 100
-    expect reply.int_at("reduction_wh") == 100_000
-  })
-}
-
-test "a file is refused if nothing says which of the facility's channels it's for" {
-  with_server(() => {
-    (grid, ann) = (log_in("grid"), sign_up("ann"))
-    path = short_claim_path(grid, register_channels(grid))
-    reply = send_files(ann, path, [main_file("intervals")])
-    expect reply.status() == 422 and reply.int_at("unreadable.0.line") == 1
-    expect reply.json_at("channels") == "[]"
-    expect send_files(ann, path, [main_file("intervals.Main")]).status() == 400
-  })
-}
-
-// ## Files that contradict themselves
-
-// Adds a column to a file, with these cells for its header and then its rows.
-fn with_column(file: Str, cells: [Str]) -> Text {
-  lines = file.lines()
-  List<Text>.filled_by(lines.size, i => "{lines[i]},{cells[i]}\n").join("")
-}
-
-// Rows under the header channel,start,wh that all have one amount, from 15:00 to 15:30.
-fn channel_rows(name: Str, amount: Int) -> Text {
-  ["00", "15", "30"].map(minute => "{name},2026-07-14 15:{minute},{amount}\n").join("")
-}
-
-// Registers a facility with these channels, and returns the path of its claim for 15:00 to 15:45.
-fn fresh_claim_path(grid: TestClient, channels: [(Str, Str)]) -> Text {
-  short_claim_path(grid, register_channels(grid, channel_list(channels)))
-}
-
-// Returns the name, the line and the reason of each file that a rejection can't read.
-fn unreadable_in(reply: Reply) -> List<Text> {
-  expect reply.status() == 422
-  List<Text>.filled_by(reply.int_at("unreadable.size"), i => {
-    (name, line) = (reply.text_at("unreadable.{i}.name"), reply.int_at("unreadable.{i}.line"))
-    "{name}:{line}: {reply.text_at("unreadable.{i}.reason")}"
-  })
-}
-
-test "files that are sent in each other's fields are rejected" {
-  main_rows = "channel,start,wh\n" + channel_rows("main", 5000)
-  solar_rows = "channel,start,wh\n" + channel_rows("solar", 100)
-  with_server(() => {
-    (grid, ann) = (log_in("grid"), sign_up("ann"))
-    path = fresh_claim_path(grid, [("main", "import"), ("solar", "export")])
-    swapped: List<Sent> = [
-      ("intervals.main", "s.csv", solar_rows),
-      ("intervals.solar", "m.csv", main_rows),
-    ]
-    expect unreadable_in(send_files(ann, path, swapped)) == [
-      "s.csv:2: channel says solar, but the file was sent in intervals.main",
-      "m.csv:2: channel says main, but the file was sent in intervals.solar",
-    ]
-
-    right: List<Sent> = [
-      ("intervals.main", "m.csv", main_rows),
-      ("intervals.solar", "s.csv", solar_rows),
-    ]
-    expect send_files(ann, path, right).int_at("reduction_wh") == 300
-
-    unregistered = fresh_claim_path(grid, [])
-    expect send_files(ann, unregistered, [("intervals", "s.csv", solar_rows)])
-        .int_at("reduction_wh")
-      == 14700
-  })
-}
-
-test "a channel cell is ignored outside the event, or if it names none of the channels" {
-  readings = main_file().2.replace("wh\n", "wh\n2026-07-14 14:45,100\n")
-  file = with_column(readings, ["channel", "solar", "Meter 7", "", "Solar"])
-  with_server(() => {
-    (grid, ann) = (log_in("grid"), sign_up("ann"))
-    path = fresh_claim_path(grid, [("main", "import"), ("solar", "export")])
-    reply = send_files(ann, path, [("intervals.main", "m.csv", file), solar_file()])
-    expect reply.status() == 201 and reply.int_at("reduction_wh") == 10300
-  })
-}
-
-test "two exports that are joined into one file need the same header" {
-  first = "channel,start,wh\n" + channel_rows("main", 1000)
-  with_server(() => {
-    (grid, ann) = (log_in("grid"), sign_up("ann"))
-    path = fresh_claim_path(grid, [("main", "import"), ("annex", "import")])
-    mixed = first + "channel,start,kwh\n" + channel_rows("annex", 3)
-    expect unreadable_in(send_files(ann, path, [("intervals", "all.csv", mixed)]))
-      == ["all.csv:5: a second header has \"kwh\" where the first has \"wh\""]
-
-    alike = first + "Channel, Start, Wh\n" + channel_rows("annex", 3000)
-    reply = send_files(ann, path, [("intervals", "all.csv", alike)])
-    expect reply.status() == 201 and reply.int_at("reduction_wh") == 3000
-  })
-}
-
-// The amounts are 1, 4 and 1, in the column called `heading`.
-fn file_with_units(heading: Str, units: [Str]) -> Text {
-  with_column(afternoon_file([1, 4, 1]).replace("wh", heading), ["unit"] + units)
-}
-
-test "a reading's unit has to be blank, or the name of its amount's column" {
-  twice = with_column(file_with_units("kwh", ["kWh"; 3]), ["Unit", "kWh", "kWh", "kWh"])
-  refused: List<(Text, Text)> = [
-    (file_with_units("wh", ["kWh"; 3]), `m.csv:2: unit says "kWh", but the amount is under wh`),
-    (
-      file_with_units("kwh", ["kWh", "kW", "kWh"]),
-      `m.csv:3: unit says "kW", but the amount is under kwh`,
-    ),
-    (twice, "m.csv:1: two columns are called unit"),
-  ]
-  with_server(() => {
-    (grid, ann) = (log_in("grid"), sign_up("ann"))
-    path = fresh_claim_path(grid, [])
-    for (file, fault) in refused {
-      expect unreadable_in(send_files(ann, path, [("intervals", "m.csv", file)])) == [fault]
-    }
-
-    good = file_with_units("kwh", ["kWh", "", " KWH "])
-    reply = send_files(ann, path, [("intervals", "m.csv", good)])
-    expect reply.status() == 201 and reply.int_at("reduction_wh") == 9000
-  })
-}
-
-test "a row that's ignored may have any unit" {
-  file = """
-    channel,start,wh,unit
-    main,2026-07-14 15:00,1000,Wh
-    kvarh,2026-07-14 15:00,7,kvarh
-    main,2026-07-14 15:15,4000,Wh
-    main,2026-07-14 15:30,500,Wh
-    main,2026-07-14 15:45,2,kW
-    """
-  with_server(() => {
-    (grid, ann) = (log_in("grid"), sign_up("ann"))
-    path = fresh_claim_path(grid, [("main", "import")])
-    reply = send_files(ann, path, [("intervals", "m.csv", file)])
-    expect reply.status() == 201 and reply.int_at("reduction_wh") == 9500
-  })
 }
 
 // ## An event's claims
@@ -636,11 +382,6 @@ fn with_old_data(scenario: fn(TestClient)) {
     start(["OPERATOR_NAME=relief", "OPERATOR_PASSWORD=relief password"])
     scenario(log_in("relief"))
   })
-}
-
-// Whether the claim's sheet is these lines, byte for byte.
-fn has_sheet(client: TestClient, path: Str, lines: Str) -> Bool {
-  client.get("{path}/settlement.csv").bytes() == "\u{feff}{lines.replace("\n", "\r\n")}\r\n".bytes
 }
 
 test "a claim that was saved before channels keeps its sheet, its files and its credit" {

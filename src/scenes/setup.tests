@@ -130,6 +130,12 @@ pub fn whole_day() -> Text {
   helpers.meter_file(day, _ => 600)
 }
 
+// Adds a column to a file's text, with these cells for its header and then its rows.
+pub fn with_column(file: Str, cells: [Str]) -> Text {
+  lines = file.lines()
+  List<Text>.filled_by(lines.size, i => "{lines[i]},{cells[i]}\n").join("")
+}
+
 pub const usual_readings: Text = afternoon([1000, 4000, 500])
 
 pub fn interval_file(
@@ -153,6 +159,19 @@ pub fn log_for(event: Event) -> File { log_file("{event.start},{event.end}") }
 
 pub fn usual_form() -> List<File> { [interval_file(), log_file()] }
 
+// These are for a facility that has some or all of `three_channels`.
+pub fn main_file() -> File { interval_file(usual_readings, "intervals.main", "m.csv") }
+
+pub fn annex_file() -> File {
+  interval_file(afternoon([200, 1500, 100]), "intervals.annex", "a.csv")
+}
+
+pub fn solar_file() -> File {
+  interval_file(afternoon([0, 300, 2000]), "intervals.solar", "s.csv")
+}
+
+pub fn three_channel_form() -> List<File> { [main_file(), annex_file(), solar_file(), log_file()] }
+
 pub fn encode_form(form: [File]) -> multipart.EncodedForm {
   parts = form.map(it => multipart.Part.file(it.field, it.name, it.content_type, it.content))
   multipart.encode(parts) catch e { panic("{e}") }
@@ -173,4 +192,9 @@ pub fn record_paths(facility: Str, path: Str) -> List<Text> {
 
 pub fn sheet_of(client: TestClient, path: Str) -> List<List<Text>> {
   csv.rows(client.get("{path}/settlement.csv").body, ',') catch e { panic("{e}") }
+}
+
+// Whether the claim's sheet is these lines, byte for byte.
+pub fn has_sheet(client: TestClient, path: Str, lines: Str) -> Bool {
+  client.get("{path}/settlement.csv").bytes() == "\u{feff}{lines.replace("\n", "\r\n")}\r\n".bytes
 }
