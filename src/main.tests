@@ -13,7 +13,7 @@ import server/scenarios {
 import server/two_worlds
 import ./helpers
 import ./scenes/setup {
-  has_sheet, listed_facilities, log_in, record_paths, sheet_of, sign_up, with_server,
+  expect_claims, totals_of, log_in, record_paths, sheet_of, sign_up, with_server,
 }
 
 with scenarios
@@ -151,287 +151,8 @@ fn send_files(
   send_form(client, path, parts + [:file("log", "log.csv", "text/csv", log)])
 }
 
-// ## An event's claims
-
-// Ann manages the three facilities, and Cy is an auditor. The others are paths.
-data HeatWave {
-  grid: TestClient,
-  ann: TestClient,
-  cy: TestClient,
-  mill: Text,
-  plant: Text,
-  shop: Text,
-  heat: Text,
-}
-
 fn named(name: Str, manager: Str = "ann", baseline_wh: Int = 5000) -> Text {
   details(manager, baseline_wh).replace("{manager}'s mill", name)
-}
-
-// Calls an event on 14 July, and returns its path.
-fn july_event(grid: TestClient, from: Str, to: Str) -> Text {
-  "/events/{call_event(grid, "2026-07-14T{from}", "2026-07-14T{to}").text_at("id")}"
-}
-
-fn heat_wave() -> HeatWave {
-  (grid, ann, cy) = (log_in("grid"), sign_up("ann"), sign_up("cy"))
-  expect grid.put("/auditors/cy", "").status() == 204
-  channels = channel_list([("main", "import"), ("solar", "export")])
-  facilities = [named("Mill"), with_channels(named("Plant"), channels), named("Shop")]
-  paths = facilities.map(body => "/facilities/{grid.post("/facilities", body).text_at("id")}")
-  heat = july_event(grid, "15:00", "15:45")
-  HeatWave { grid, ann, cy, mill: paths[0], plant: paths[1], shop: paths[2], heat }
-}
-
-fn claim_of(facility: Str, event: Str) -> Text { "{facility}/claims/{id_of(event)}" }
-
-fn claim_plainly(client: TestClient, path: Str, amounts: [Int]) -> Reply {
-  send_files(client, path, [("intervals", "m.csv", afternoon_file(amounts))])
-}
-
-// They're sent in the opposite order to the one in which the facilities were registered.
-fn HeatWave.claim_all(self) {
-  expect claim_plainly(@ann, claim_of(@shop, @heat), [6000, 6000, 6000]).status() == 201
-  expect send_files(@ann, claim_of(@plant, @heat), [main_file(), solar_file()]).status() == 201
-  expect claim_plainly(@ann, claim_of(@mill, @heat), [1000, 4000, 500]).status() == 201
-}
-
-// Returns each item's facility name, submitter and reduction.
-fn items_of(page: Reply) -> List<Text> {
-  List<Text>.filled_by(page.int_at("items.size"), i => {
-    (name, by) = (page.text_at("items.{i}.facility_name"), page.text_at("items.{i}.submitted_by"))
-    "{name} {by} {page.int_at("items.{i}.reduction_wh")}"
-  })
-}
-
-// Returns the event's count and reduction, which have to be the same in the list of events.
-fn totals_of(client: TestClient, event: Str) -> (Int, Int) {
-  shown = client.get(event)
-  expect client.get("/events").json_at("items").contains(shown.body)
-  (shown.int_at("claim_count"), shown.int_at("reduction_wh"))
-}
-
-// Checks that the client is shown just these claims for the event, at any size of page, and that
-// they're what its totals come to.
-fn expect_claims(client: TestClient, event: Str, expected: [Text]) {
-  totals = totals_of(client, event)
-  for limit in [1, 50] {
-    var items = List<Text>(), sum_wh = 0, from = ""
-    loop {
-      page = client.get("{event}/claims?limit={limit}&from={from}")
-      items.append(items_of(page))
-      for i in 0..page.int_at("items.size") { sum_wh += page.int_at("items.{i}.reduction_wh") }
-      expect (page.json_at("next") == "null") == (items.size == expected.size)
-      if items.size >= expected.size { break }
-      from = page.text_at("next")
-    }
-
-    expect items == expected and totals == (items.size, sum_wh)
-  }
-}
-
-const heat_claims: List<Text> = ["Mill ann 9500", "Plant ann 10300", "Shop ann 0"]
-
-test "an event has no claims until one is accepted" {
-  with_server(() => {
-    HeatWave { grid, ann, mill, heat, .. } = heat_wave()
-    created = call_event(grid, "2026-07-14T15:00", "2026-07-14T15:45")
-    expect created.body.ends_with(`"interval_count":3,"claim_count":0,"reduction_wh":0}`)
-    expect grid.get("/events/{created.text_at("id")}").body == created.body
-    expect grid.get("{heat}/claims").body == `{"items":[],"next":null}`
-    expect claim_plainly(ann, claim_of(mill, heat), [1000, 4000]).status() == 422
-    for client in [grid, ann] { expect_claims(client, heat, []) }
-  })
-}
-
-test "an event lists its claims in the facilities' order, even one that earned nothing" {
-  with_server(() => {
-    wave = heat_wave()
-    wave.claim_all()
-    page = wave.grid.get("{wave.heat}/claims")
-    for client in [wave.grid, wave.cy, wave.ann] {
-      expect_claims(client, wave.heat, heat_claims)
-      expect totals_of(client, wave.heat) == (3, 19800)
-      expect client.get("{wave.heat}/claims").body == page.body
-    }
-
-    for i, facility in listed_facilities(wave.grid) {
-      summary = wave.grid.get(claim_of(facility, wave.heat))
-      item = json.object()
-        .put("facility", id_of(facility))
-        .put("facility_name", wave.grid.get(facility).text_at("name"))
-        .put("submitted_by", summary.text_at("submitted_by"))
-        .put("accepted_at", summary.text_at("accepted_at"))
-        .put("reduction_wh", summary.int_at("reduction_wh"))
-      expect page.json_at("items.{i}") == item.finish()
-    }
-  })
-}
-
-test "an event's claims come in pages" {
-  with_server(() => {
-    wave = heat_wave()
-    wave.claim_all()
-    for client in [wave.grid, wave.ann] {
-      first = client.get("{wave.heat}/claims?limit=2")
-      second = client.get("{wave.heat}/claims?limit=2&from={first.text_at("next")}")
-      expect items_of(first) == heat_claims[..2] and items_of(second) == heat_claims[2..]
-      expect second.json_at("next") == "null"
-      expect client.get("{wave.heat}/claims?limit=0").status() == 400
-    }
-  })
-}
-
-test "a claim counts only for the event that it was sent for" {
-  with_server(() => {
-    wave = heat_wave()
-    wave.claim_all()
-    HeatWave { grid, ann, mill, heat, .. } = wave
-    (overlap, evening) = (july_event(grid, "15:30", "16:00"), july_event(grid, "18:00", "18:15"))
-    expect claim_july(ann, claim_of(mill, overlap)).status() == 409
-    log = "shed,restored\n2026-07-14 18:00,2026-07-14 18:15"
-    expect upload(ann, claim_of(mill, evening), ["start,wh\n2026-07-14 18:00,1000"], log).status()
-      == 201
-
-    for client in [grid, ann] {
-      expect_claims(client, evening, ["Mill ann 4000"])
-      expect_claims(client, overlap, [])
-      expect_claims(client, heat, heat_claims)
-    }
-
-    expect grid.delete(overlap).status() == 204
-    for client in [grid, ann] {
-      expect [overlap, "/events/unknown"].all(at => client.get("{at}/claims").status() == 404)
-    }
-
-    expect anonymous().get("{heat}/claims").status() == 401
-  })
-}
-
-test "an event's claims keep their reductions, and go with their facilities to a new manager" {
-  with_server(() => {
-    (wave, bo) = (heat_wave(), sign_up("bo"))
-    wave.claim_all()
-    expect_claims(bo, wave.heat, [])
-    expect wave.grid.put(wave.mill, named("Old Mill", "bo", 9000)).status() == 204
-
-    renamed: List<Text> = ["Old Mill ann 9500", "Plant ann 10300", "Shop ann 0"]
-    for restarts in [false, true] {
-      if restarts {
-        kill()
-        start([])
-      }
-
-      for client in [wave.grid, wave.cy] { expect_claims(client, wave.heat, renamed) }
-      expect_claims(bo, wave.heat, renamed[..1])
-      expect_claims(wave.ann, wave.heat, renamed[1..])
-      expect [wave.grid, bo, wave.ann].map(client => totals_of(client, wave.heat))
-        == [(3, 19800), (1, 9500), (2, 10300)]
-    }
-  })
-}
-
-test "an auditor who manages a facility sees only its claim once they're dismissed" {
-  with_server(() => {
-    wave = heat_wave()
-    wave.claim_all()
-    expect wave.grid.put(wave.plant, named("Plant", "cy")).status() == 204
-    expect_claims(wave.cy, wave.heat, heat_claims)
-    expect_claims(wave.ann, wave.heat, [heat_claims[0], heat_claims[2]])
-    cursor = wave.cy.get("{wave.heat}/claims?limit=1").text_at("next")
-
-    expect wave.grid.delete("/auditors/cy").status() == 204
-    expect_claims(wave.cy, wave.heat, ["Plant ann 10300"])
-    expect items_of(wave.cy.get("{wave.heat}/claims?from={cursor}")) == ["Plant ann 10300"]
-  })
-}
-
-test "an event's totals are exact when its claims are the largest that there can be" {
-  set_time_limit(2m)
-  (from, to) = ("2026-07-01T00:00:00-04:00", "2026-08-01T06:00:00-04:00")
-  file = helpers.meter_file(helpers.span(from, to), i => if i == 0 { 1 } else { 0 })
-  with_server(() => {
-    (grid, ann) = (log_in("grid"), sign_up("ann"))
-    event = "/events/{call_event(grid, from, to).text_at("id")}"
-
-    // These come to more than one of the store's totals can hold.
-    for _ in 0..25 {
-      id = grid.post("/facilities", details("ann", 1_000_000_000_000)).text_at("id")
-      path = claim_of("/facilities/{id}", event)
-      expect upload(ann, path, [file], "shed,restored\n{from},{to}").status() == 201
-    }
-
-    for client in [grid, ann] {
-      expect totals_of(client, event) == (25, 74_999_999_999_999_975)
-    }
-  })
-}
-
-// ## Data from before channels
-
-// The data folder of a build that had no channels. It has Ann's facility, whose baseline is always
-// 5,000 Wh, and its claim for 13 July.
-const old_store = embed "../test/before_channels/"
-const old_mill = "/facilities/06647b87d15d403550c9ab237159b0a5"
-const old_claim = "{old_mill}/claims/06647b87d37850db5301ac734ed08135"
-
-// A scene can't check the real password hashes in that folder, so this adds another operator.
-fn with_old_data(scenario: fn(TestClient)) {
-  scenarios.run(main, autostart: false, () => {
-    for (name, content) in old_store { scenarios.write_file("data/{name}", content) }
-    start(["OPERATOR_NAME=relief", "OPERATOR_PASSWORD=relief password"])
-    scenario(log_in("relief"))
-  })
-}
-
-test "a claim that was saved before channels keeps its sheet, its files and its credit" {
-  with_old_data(grid => {
-    expect grid.get(old_mill).body == with_channels(details("ann", 5000), "[]")
-    expect grid.get(old_claim).int_at("reduction_wh") == 8000
-    expect grid.get("{old_claim}/files/2").body == "start,kwh\n2026-07-13 15:30,0.8\n"
-    expect has_sheet(grid, old_claim, """
-      start,baseline_wh,used_wh,reduction_wh,file,file_name,line
-      2026-07-13T15:00:00-04:00,5000,1200,3800,1,a.csv,2
-      2026-07-13T15:15:00-04:00,5000,5300,0,1,a.csv,3
-      2026-07-13T15:30:00-04:00,5000,800,4200,2,b.csv,2
-      """)
-
-    bo = sign_up("bo")
-    expect grid.put(old_mill, details("bo")).status() == 204
-    overlapping = claim_path(grid, old_mill, "2026-07-13T15:30", "2026-07-13T16:00")
-    expect bo.get("{overlapping}/form").text_at("error") == "already_claimed"
-  })
-}
-
-test "a claim that an older build saved counts for its event" {
-  with_old_data(grid => {
-    expect_claims(grid, event_of(old_claim), ["ann's mill ann 8000"])
-    bo = sign_up("bo")
-    expect grid.put(old_mill, details("bo")).status() == 204
-    expect_claims(bo, event_of(old_claim), ["bo's mill ann 8000"])
-  })
-}
-
-test "a facility that was saved before channels claims as it did" {
-  with_old_data(grid => {
-    bo = sign_up("bo")
-    expect grid.put(old_mill, details("bo", 5000)).status() == 204
-    path = short_claim_path(grid, old_mill)
-    expect send_files(bo, path, [main_file()]).status() == 400
-
-    doubled = send_files(bo, path, [main_file("intervals"), annex_file("intervals")])
-    expect doubled.status() == 422 and doubled.int_at("doubled.size") == 3
-    expect doubled.json_at("channels") == "[]"
-
-    reply = send_files(bo, path, [main_file("intervals")])
-    expect reply.status() == 201 and reply.int_at("reduction_wh") == 9500
-    expect has_sheet(bo, path, """
-      start,baseline_wh,used_wh,reduction_wh,file,file_name,line
-      2026-07-14T15:00:00-04:00,5000,1000,4000,1,m.csv,2
-      2026-07-14T15:15:00-04:00,5000,4000,1000,1,m.csv,3
-      2026-07-14T15:30:00-04:00,5000,500,4500,1,m.csv,4
-      """)
-  })
 }
 
 // ## Races and failures
@@ -445,28 +166,6 @@ test "of claims for the same time that arrive together, only one is accepted" {
     statuses = simulate(only: [], () => tasks.map_index(3, i => claim_july(ann, paths[i]).status()))
     expect statuses.sorted() == [201, 409, 409]
     expect ann.get("{mill}/claims").int_at("items.size") == 1
-  })
-}
-
-test "each of an event's claims counts as soon as it's accepted, when they arrive together" {
-  with_server(() => {
-    HeatWave { grid, ann, mill, shop, heat, .. } = heat_wave()
-    paths = [mill, shop, mill].map(facility => claim_of(facility, heat))
-    statuses = simulate(only: [], () => tasks.map_index(3, i => {
-      status = claim_plainly(ann, paths[i], [if i == 1 { 3000 } else { 4000 }, 5000, 5000]).status()
-      for client in [grid, ann] {
-        shown = client.get(heat)
-        totals = (shown.int_at("claim_count"), shown.int_at("reduction_wh"))
-        expect totals == (2, 3000) or totals == (1, if i == 1 { 2000 } else { 1000 })
-      }
-
-      status
-    }))
-
-    expect statuses.sorted() == [201, 201, 409]
-    for client in [grid, ann] {
-      expect_claims(client, heat, ["Mill ann 1000", "Shop ann 2000"])
-    }
   })
 }
 

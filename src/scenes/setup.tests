@@ -198,3 +198,39 @@ pub fn sheet_of(client: TestClient, path: Str) -> List<List<Text>> {
 pub fn has_sheet(client: TestClient, path: Str, lines: Str) -> Bool {
   client.get("{path}/settlement.csv").bytes() == "\u{feff}{lines.replace("\n", "\r\n")}\r\n".bytes
 }
+
+// ## An event's claims
+
+// Returns each item's facility name, submitter and reduction.
+pub fn items_of(page: Reply) -> List<Text> {
+  List<Text>.filled_by(page.int_at("items.size"), i => {
+    (name, by) = (page.text_at("items.{i}.facility_name"), page.text_at("items.{i}.submitted_by"))
+    "{name} {by} {page.int_at("items.{i}.reduction_wh")}"
+  })
+}
+
+// Returns the event's count and reduction, which have to be the same in the list of events.
+pub fn totals_of(client: TestClient, event: Str) -> (Int, Int) {
+  shown = client.get(event)
+  expect client.get("/events").json_at("items").contains(shown.body)
+  (shown.int_at("claim_count"), shown.int_at("reduction_wh"))
+}
+
+// Checks that the client is shown just these claims for the event, at any size of page, and that
+// they're what its totals come to.
+pub fn expect_claims(client: TestClient, event: Str, expected: [Text]) {
+  totals = totals_of(client, event)
+  for limit in [1, 50] {
+    var items = List<Text>(), sum_wh = 0, from = ""
+    loop {
+      page = client.get("{event}/claims?limit={limit}&from={from}")
+      items.append(items_of(page))
+      for i in 0..page.int_at("items.size") { sum_wh += page.int_at("items.{i}.reduction_wh") }
+      expect (page.json_at("next") == "null") == (items.size == expected.size)
+      if items.size >= expected.size { break }
+      from = page.text_at("next")
+    }
+
+    expect items == expected and totals == (items.size, sum_wh)
+  }
+}
