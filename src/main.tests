@@ -63,16 +63,6 @@ fn channel_list(listed: [(Str, Str)]) -> Text {
   "[{entries.join(",")}]"
 }
 
-fn three_channels() -> Text {
-  channel_list([("main", "import"), ("annex", "import"), ("solar", "export")])
-}
-
-// Registers a facility of Ann's whose baseline is always 5,000 Wh, and returns its path.
-fn register_channels(grid: TestClient, channels: Str = three_channels()) -> Text {
-  reply = grid.post("/facilities", with_channels(details("ann", 5000), channels))
-  "/facilities/{reply.text_at("id")}"
-}
-
 // ## Claims
 
 fn upload(client: TestClient, path: Str, interval_files: [Text], log: Str) -> Reply {
@@ -114,47 +104,6 @@ fn event_of(path: Str) -> Text { "/events/{id_of(path)}" }
 
 fn id_of(path: Str) -> Str { path.cut_last('/').1 else panic("it's a path") }
 
-// ## Claims from several channels
-
-// A file with a row for each amount, from 15:00 on 14 July.
-fn afternoon_file(amounts: [Int]) -> Text {
-  rows =
-    List<Text>.filled_by(amounts.size, i => "2026-07-14 15:{(15 * i).zero_pad(2)},{amounts[i]}\n")
-  "start,wh\n" + rows.join("")
-}
-
-// A file's field, its name and its content.
-type Sent = (Text, Text, Text)
-
-fn main_file(field: Str = "intervals.main") -> Sent {
-  (field, "m.csv", afternoon_file([1000, 4000, 500]))
-}
-
-fn annex_file(field: Str = "intervals.annex") -> Sent {
-  (field, "a.csv", afternoon_file([200, 1500, 100]))
-}
-
-fn solar_file() -> Sent { ("intervals.solar", "s.csv", afternoon_file([0, 300, 2000])) }
-
-fn short_claim_path(grid: TestClient, facility: Str) -> Text {
-  claim_path(grid, facility, to: "2026-07-14T15:45")
-}
-
-fn send_files(
-  client: TestClient,
-  path: Str,
-  files: [Sent] = [main_file(), annex_file(), solar_file()],
-  period: Str = "2026-07-14 15:00,2026-07-14 15:45",
-) -> Reply {
-  log = "shed,restored\n{period}\n"
-  parts = files.map(file => multipart.Part.file(file.0, file.1, "text/csv", file.2))
-  send_form(client, path, parts + [:file("log", "log.csv", "text/csv", log)])
-}
-
-fn named(name: Str, manager: Str = "ann", baseline_wh: Int = 5000) -> Text {
-  details(manager, baseline_wh).replace("{manager}'s mill", name)
-}
-
 // ## Races and failures
 
 test "of claims for the same time that arrive together, only one is accepted" {
@@ -166,239 +115,6 @@ test "of claims for the same time that arrive together, only one is accepted" {
     statuses = simulate(only: [], () => tasks.map_index(3, i => claim_july(ann, paths[i]).status()))
     expect statuses.sorted() == [201, 409, 409]
     expect ann.get("{mill}/claims").int_at("items.size") == 1
-  })
-}
-
-type Interruption = new_baseline | new_manager | event_withdrawn
-
-test "a slow upload isn't settled on terms that have changed meanwhile" {
-  (interruption, status) = each(
-    (Interruption.new_baseline, 409),
-    (Interruption.new_manager, 404),
-    (Interruption.event_withdrawn, 404),
-  )
-  with_server(() => {
-    (grid, ann, _) = (log_in("grid"), sign_up("ann"), sign_up("bo"))
-    mill = register(grid, "ann")
-    path = claim_path(grid, mill)
-    replies = tasks.map_index(2, i => {
-      if i == 0 { return claim_july(ann.with_slow_body(20s), path) }
-      wait(10s)
-      match interruption {
-        :new_baseline => grid.put(mill, details("ann", 700))
-        :new_manager => grid.put(mill, details("bo"))
-        :event_withdrawn => grid.delete(event_of(path))
-      }
-    })
-
-    expect replies[0].status() == status and replies[1].status() == 204
-    expect grid.get(path).status() == 404 and count_files_containing("Chiller") == 0
-  })
-}
-
-test "a change of channels during an upload is reported, whatever the verdict would have been" {
-  channels = each(
-    "[]",
-    channel_list([("main", "import")]),
-    channel_list([("annex", "import"), ("main", "import"), ("solar", "export")]),
-    channel_list([("main", "import"), ("annex", "export"), ("solar", "export")]),
-  )
-  files = [main_file(), annex_file(), solar_file()]
-  sent = each(1, 3)
-  with_server(() => {
-    (grid, ann) = (log_in("grid"), sign_up("ann"))
-    mill = register_channels(grid)
-    path = short_claim_path(grid, mill)
-    replies = tasks.map_index(2, i => {
-      if i == 0 {
-        return send_files(ann.with_slow_body(20s), path, files[..sent])
-      }
-
-      wait(10s)
-      grid.put(mill, with_channels(details("ann", 5000), channels))
-    })
-
-    expect replies[0].status() == 409 and replies[0].text_at("error") == "facility_changed"
-    expect replies[1].status() == 204 and ann.get(path).status() == 404
-  })
-}
-
-// What may happen while Ann's claim is arriving. Her facility begins with the one channel `old`.
-type Change =
-  | new_channel
-  | withdrawn
-  | handed_over
-  | claimed
-  | renamed
-  | logged_out
-  | made_auditor
-  | dismissed_as_auditor
-
-fn old_channel_file(amounts: [Int]) -> Sent { ("intervals.old", "m.csv", afternoon_file(amounts)) }
-
-fn make_changes(changes: [Change], grid: TestClient, ann: TestClient, mill: Str, path: Str) {
-  if changes.has(:claimed) {
-    expect send_files(ann, path, [old_channel_file([1, 2, 3])]).status() == 201
-  }
-
-  if changes.has(:withdrawn) {
-    expect grid.delete(event_of(path)).status() == if changes.has(:claimed) { 409 } else { 204 }
-  }
-
-  name = if changes.has(:renamed) { "Old Mill" } else { "ann's mill" }
-  manager = if changes.has(:handed_over) { "bo" } else { "ann" }
-  channel = if changes.has(:new_channel) { "new" } else { "old" }
-  update = with_channels(named(name, manager), channel_list([(channel, "import")]))
-  expect grid.put(mill, update).status() == 204
-
-  if changes.has(:dismissed_as_auditor) { expect grid.delete("/auditors/ann").status() == 204 }
-  if changes.has(:made_auditor) { expect grid.put("/auditors/ann", "").status() == 204 }
-  if changes.has(:logged_out) { expect ann.post("/logout", "").status() == 204 }
-}
-
-// Returns the reply to a form, and its path. `changes` are made when half of it has arrived. It's
-// sent before the server's own check of sessions comes round, which would cut it off.
-fn send_during(
-  changes: [Change],
-  form: [multipart.Part],
-  grid: TestClient,
-  ann: TestClient,
-) -> (Reply, Text) {
-  mill = register_channels(grid, channel_list([("old", "import")]))
-  path = short_claim_path(grid, mill)
-  if changes.has(:dismissed_as_auditor) { expect grid.put("/auditors/ann", "").status() == 204 }
-  replies = tasks.map_index(2, i => {
-    if i == 0 { return some(send_form(ann.with_slow_body(4s), path, form)) }
-    wait(2s)
-    make_changes(changes, grid, ann, mill, path)
-    none
-  })
-
-  (replies[0] else panic("the first task sent it"), path)
-}
-
-fn form_with(file: Sent, has_log: Bool = true) -> List<multipart.Part> {
-  var parts: List<multipart.Part> = [:file(file.0, file.1, "text/csv", file.2)]
-  log = "shed,restored\n2026-07-14 15:00,2026-07-14 15:45\n"
-  if has_log { parts.push(:file("log", "log.csv", "text/csv", log)) }
-  parts
-}
-
-test "a faulty claim isn't told to mend its files if it could no longer be begun" {
-  (changes, status, code): (List<Change>, Int, Str) = each(
-    ([:new_channel], 409, "facility_changed"),
-    ([:withdrawn], 404, "not_found"),
-    ([:withdrawn, :new_channel], 404, "not_found"),
-    ([:handed_over], 404, "not_found"),
-    ([:handed_over, :new_channel], 404, "not_found"),
-    ([:claimed], 409, "already_claimed"),
-    ([:renamed], 422, "claim_rejected"),
-  )
-  with_server(() => {
-    (grid, ann, _) = (log_in("grid"), sign_up("ann"), sign_up("bo"))
-    (reply, _) = send_during(changes, form_with(old_channel_file([1000, 4000])), grid, ann)
-    expect reply.status() == status and reply.text_at("error") == code
-    if status == 422 {
-      expect reply.json_at("channels")
-        == `[{"name":"old","missing":["2026-07-14T15:30:00-04:00"],"doubled":[]}]`
-    }
-  })
-}
-
-// The status is what each gets if nothing changes.
-table Attempt | amounts: List<Int> | has_log: Bool | status: Int {
-  good        | [1000, 4000, 500]  | true          | 201
-  with_gap    | [1000, 4000]       | true          | 422
-  unreadable  | [1000, -4000, 500] | true          | 422
-  without_log | [1000, 4000, 500]  | false         | 400
-}
-
-// The blank form shows whether a claim could be begun, and the same claim sent afresh shows the
-// refusal.
-test "after any two changes, a claim that could no longer be begun is refused as a fresh one is" {
-  first = each(0..Change.all.size)
-  changes = [Change.all[first], Change.all[each(first..Change.all.size)]]
-  attempt = each(Attempt.all)
-  file = old_channel_file(attempt.amounts)
-  form = form_with(file, attempt.has_log)
-  with_server(() => {
-    (grid, ann, _) = (log_in("grid"), sign_up("ann"), sign_up("bo"))
-    (reply, path) = send_during(changes, form, grid, ann)
-    could_begin = reply.status() == 201 or ann.get("{path}/form").status() == 200
-    if not could_begin {
-      fresh = send_form(ann, path, form)
-      expect reply.status() == fresh.status() and reply.body == fresh.body
-      if reply.status() == 401 {
-        expect reply.header("www-authenticate").starts_with("Bearer ")
-      }
-    } else if attempt is :without_log {
-      expect reply.status() == 400
-    } else if changes.has(:new_channel) {
-      expect reply.text_at("error") == "facility_changed"
-    } else if attempt is :good
-        and changes.has(:dismissed_as_auditor)
-        and not changes.has(:made_auditor) {
-      expect reply.text_at("error") == "right_ended"
-    } else if attempt is :good and changes.has(:renamed) {
-      expect reply.text_at("error") == "facility_changed"
-    } else {
-      expect reply.status() == attempt.status
-    }
-
-    if reply.status() == 201 {
-      expect changes.all(change => change is :made_auditor | :dismissed_as_auditor)
-    } else {
-      expect count_files_containing("15:00,1000") == 0
-    }
-  })
-}
-
-test "a long upload is cut off if its session ends" {
-  with_server(() => {
-    (grid, ann) = (log_in("grid"), sign_up("ann"))
-    path = claim_path(grid, register(grid, "ann"))
-    statuses = tasks.map_index(2, i => {
-      if i == 0 {
-        return claim_july(ann.with_timeout(5m).with_slow_body(2m), path).status()
-      }
-
-      wait(10s)
-      ann.post("/logout", "").status()
-    })
-
-    expect statuses == [504, 204] and count_writes_containing("Chiller") == 0
-  })
-}
-
-test "a change of channels is noticed even while the claim's files are being written" {
-  with_server(() => {
-    (grid, ann) = (log_in("grid"), sign_up("ann"))
-    mill = register_channels(grid)
-    path = short_claim_path(grid, mill)
-    set_disk_fault(:slow(2s))
-    replies = tasks.map_index(2, i => {
-      if i == 0 { return send_files(ann.with_timeout(5m), path) }
-      expect becomes_true(1m, () => count_writes_containing("15:15,4000") > 0)
-      grid.put(mill, with_channels(details("ann", 5000), "[]"))
-    })
-
-    expect replies[0].text_at("error") == "facility_changed" and replies[1].status() == 204
-  })
-}
-
-test "an update that changes nothing doesn't disturb an upload" {
-  update = each(details("ann", 5000), with_channels(details("ann", 5000), three_channels()))
-  with_server(() => {
-    (grid, ann) = (log_in("grid"), sign_up("ann"))
-    mill = register_channels(grid)
-    path = short_claim_path(grid, mill)
-    statuses = tasks.map_index(2, i => {
-      if i == 0 { return send_files(ann.with_slow_body(20s), path).status() }
-      wait(10s)
-      grid.put(mill, update).status()
-    })
-
-    expect statuses == [201, 204]
   })
 }
 

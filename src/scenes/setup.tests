@@ -12,7 +12,8 @@
 import csv
 import json { Json }
 import multipart
-import server/scenarios { Reply, TestClient, anonymous, as_user }
+import tasks
+import server/scenarios { Reply, TestClient, anonymous, as_user, wait }
 import ../helpers
 import ../main
 
@@ -181,6 +182,26 @@ pub fn send_claim(client: TestClient, path: Str, form: [File] = usual_form()) ->
   encoded = encode_form(form)
   sender = client.with_header("content-type", encoded.content_type)
   sender.call_with_bytes("POST", path, encoded.body)
+}
+
+// Sends a claim slowly, and calls `meanwhile` when half of it has arrived. By default it's all sent
+// before the server's own check of sessions comes round, which could cut it off.
+pub fn send_during(
+  client: TestClient,
+  path: Str,
+  form: [File] = usual_form(),
+  taking: Duration = 4s,
+  meanwhile: concurrent fn(),
+) -> Reply {
+  (reply, _) = tasks.all(
+    () => send_claim(client.with_slow_body(taking), path, form),
+    () => {
+      wait(taking / 2)
+      meanwhile()
+    },
+  )
+
+  reply
 }
 
 // ## An accepted claim's records
