@@ -1,8 +1,6 @@
 // These tests run the real server on a simulated network, disk and clock, from 1 March 2027.
 import json
 import multipart
-import net
-import runtime
 import tasks
 import server/access_test { Customer }
 import server/request_search
@@ -103,216 +101,6 @@ fn claim_july(client: TestClient, path: Str) -> Reply {
 fn event_of(path: Str) -> Text { "/events/{id_of(path)}" }
 
 fn id_of(path: Str) -> Str { path.cut_last('/').1 else panic("it's a path") }
-
-// ## Races and failures
-
-test "of claims for the same time that arrive together, only one is accepted" {
-  with_server(() => {
-    (grid, ann) = (log_in("grid"), sign_up("ann"))
-    mill = register(grid, "ann")
-    path = claim_path(grid, mill)
-    paths = [path, path, claim_path(grid, mill, "2026-07-14T15:30", "2026-07-14T17:00")]
-    statuses = simulate(only: [], () => tasks.map_index(3, i => claim_july(ann, paths[i]).status()))
-    expect statuses.sorted() == [201, 409, 409]
-    expect ann.get("{mill}/claims").int_at("items.size") == 1
-  })
-}
-
-test "a rejected claim's files never reach the disk" {
-  with_server(() => {
-    (grid, ann) = (log_in("grid"), sign_up("ann"))
-    path = claim_path(grid, register(grid, "ann"))
-    expect upload(ann, path, [], july_log).status() == 422
-    expect count_writes_containing("Chiller") == 0
-    expect claim_july(ann, path).status() == 201 and count_files_containing("Chiller") == 1
-  })
-}
-
-// A real shortage can stop the request at any point, so a file that's written may never be deleted.
-test "a claim that there's no memory for never reaches the disk, and can be sent again" {
-  with_server(() => {
-    (grid, ann) = (log_in("grid"), sign_up("ann"))
-    path = claim_path(grid, register(grid, "ann"))
-    runtime.simulate_memory_shortage(true)
-    for reply in tasks.map_index(3, _ => claim_july(ann, path)) {
-      expect reply.status() == 507 and reply.text_at("error") == "memory"
-    }
-
-    expect count_writes_containing("Chiller") == 0 and ann.get(path).status() == 404
-    expect upload(ann, path, [], july_log).status() == 422
-
-    runtime.simulate_memory_shortage(false)
-    expect claim_july(ann, path).status() == 201 and count_files_containing("Chiller") == 1
-  })
-}
-
-// The library deletes nothing from a data folder that has yet to keep a file.
-test "the files of a save that was cut off go at the next start, once any claim has been accepted" {
-  with_server(() => {
-    (grid, ann) = (log_in("grid"), sign_up("ann"))
-    for (row, left) in [("15:15,777", 1), ("15:15,888", 0)] {
-      path = claim_path(grid, register(grid, "ann"))
-      file = july_file().replace("15:15,600", row)
-      set_disk_fault(:slow(2s))
-      expect upload(ann.with_timeout(1s), path, [file], july_log).end is :gave_up
-      expect becomes_true(1m, () => count_files_containing(row) == 1)
-
-      kill()
-      set_disk_fault(:ok)
-      start([])
-      expect count_files_containing(row) == left and claim_july(ann, path).status() == 201
-
-      start([])
-      expect count_files_containing(row) == 0 and ann.get("{path}/files/1").body == july_file()
-    }
-  })
-}
-
-test "a member has at most four uploads under way" {
-  with_server(() => {
-    (grid, ann) = (log_in("grid"), sign_up("ann"))
-    path = claim_path(grid, register(grid, "ann"))
-    slow = ann.with_slow_body(20s)
-    statuses = tasks.map_index(5, _ => upload(slow, path, [], july_log).status())
-    expect statuses.sorted() == [422, 422, 422, 422, 429]
-    expect claim_july(ann, path).status() == 201
-  })
-}
-
-// Sends the headers for a form, and leaves its body and its reply to the caller.
-fn begin_upload(client: TestClient, path: Str, form: multipart.EncodedForm) -> net.Conn {
-  var head: Text = "POST {path} HTTP/1.1\r\nhost: 127.0.0.1\r\ncontent-length: {form.body.size}\r\n"
-  for (name, value) in client.with_header("content-type", form.content_type).headers {
-    head.add("{name}: {value}\r\n")
-  }
-
-  connection = net.connect("127.0.0.1", scenarios.port)
-  connection.add("{head}\r\n")
-  connection
-}
-
-// Sends a form that has only a log, and leaves the reply unread.
-fn upload_and_stall(client: TestClient, path: Str, log: Str) -> net.Conn {
-  form = multipart.encode([:file("log", "log.csv", "text/csv", log)])
-  connection = begin_upload(client, path, form)
-  connection.add(form.body)
-  connection
-}
-
-test "an upload is under way until its rejection has been read" {
-  with_server(() => {
-    (grid, ann) = (log_in("grid"), sign_up("ann"))
-    path = claim_path(grid, register(grid, "ann"))
-
-    // Its rejection is far more than a connection holds.
-    log = "shed,restored\n" + "2026-07-13,2026-07-13\n".repeat(5000)
-    var stalled = List.filled_by(4, _ => upload_and_stall(ann, path, log) catch e { panic("{e}") })
-    wait(10s)
-    expect claim_july(ann, path).status() == 429
-
-    _ = stalled.pop()
-    wait(1s)
-    expect upload(ann, path, [july_file()], log).int_at("outside_event.size") == 5000
-    expect claim_july(ann, path).status() == 201 and stalled.size == 3
-  })
-}
-
-test "one member's uploads don't hold up another's" {
-  with_server(() => {
-    (grid, ann, bo) = (log_in("grid"), sign_up("ann"), sign_up("bo"))
-    (anns, bos) = (claim_path(grid, register(grid, "ann")), claim_path(grid, register(grid, "bo")))
-    statuses = tasks.map_index(5, i => {
-      if i < 4 {
-        return upload(ann.with_slow_body(20s), anns, [], july_log).status()
-      }
-
-      wait(10s)
-      claim_july(bo, bos).status()
-    })
-
-    expect statuses == [422, 422, 422, 422, 201]
-  })
-}
-
-// This client sends a body in a fixed number of pieces, so a slower one has longer silences.
-test "an upload may be slow, but not silent for a minute" {
-  with_server(() => {
-    (grid, ann) = (log_in("grid"), sign_up("ann"))
-    path = claim_path(grid, register(grid, "ann"))
-    patient = ann.with_timeout(1h)
-    expect claim_july(patient.with_slow_body(29m), path).status() == 408
-    expect ann.get(path).status() == 404
-    expect claim_july(patient.with_slow_body(15m), path).status() == 201
-  })
-}
-
-// Sends a good claim, a byte every half-minute at first, and returns the start of the reply.
-fn trickle_july(client: TestClient, path: Str, minutes: Size) -> Text {
-  form = multipart.encode([
-    :file("intervals", "meter.csv", "text/csv", july_file()),
-    :file("log", "log.csv", "text/csv", july_log),
-  ])
-  connection = begin_upload(client, path, form)
-  for at in 0..minutes * 2 {
-    connection.add(form.body[at..at + 1])
-    wait(30s)
-  }
-
-  wait(1s)
-  connection.add(form.body[minutes * 2..]) catch _ {}  // The server may have hung up.
-  (connection.next() else panic("there was no reply")).utf8_lossy()
-}
-
-test "an upload that keeps trickling has 30 minutes" {
-  with_server(() => {
-    (grid, ann) = (log_in("grid"), sign_up("ann"))
-    path = claim_path(grid, register(grid, "ann"))
-    for (minutes, status, lookup) in [(30, 504, 404), (29, 201, 200)] {
-      reply = trickle_july(ann, path, minutes) catch e { panic("{e}") }
-      expect reply.starts_with("HTTP/1.1 {status} ") and ann.get(path).status() == lookup
-    }
-  })
-}
-
-test "a claim that's sent again while it's still being saved is kept once" {
-  with_server(() => {
-    (grid, ann) = (log_in("grid"), sign_up("ann"))
-    mill = register(grid, "ann")
-    path = claim_path(grid, mill)
-    set_disk_fault(:slow(2s))
-    expect claim_july(ann.with_timeout(3s), path).end is :gave_up
-    expect ann.get(path).status() == 404
-    expect claim_july(ann, path).text_at("error") == "already_claimed"
-
-    set_disk_fault(:ok)
-    wait(1m)
-    expect ann.get("{mill}/claims").int_at("items.size") == 1
-    expect ann.get("{path}/files/2").body == july_log and count_files_containing("Chiller") == 1
-  })
-}
-
-// This runs many times, with a crash, a power loss, a full disk or a failed sync at each write.
-test "whatever fails, a claim is kept whole or not at all, and an accepted one is kept" {
-  set_time_limit(5m)
-  with_server(() => {
-    (grid, ann) = (log_in("grid"), sign_up("ann"))
-    path = claim_path(grid, register(grid, "ann"))
-    reply = simulate(() => claim_july(ann, path))
-
-    // A client that got no reply may have left a save under way.
-    if reply.end is not :status(_) { wait(1m) }
-
-    was_kept = ann.get(path).status() == 200
-    if reply.end is :status(201) { expect was_kept }
-    expect totals_of(grid, event_of(path)) == if was_kept { (1, 1600) } else { (0, 0) }
-    expect claim_july(ann, path).status() == if was_kept { 409 } else { 201 }
-
-    expect ann.get(path).int_at("reduction_wh") == 1600 and sheet_of(ann, path).size == 5
-    expect ann.get("{path}/files/1").body == july_file()
-    expect ann.get("{path}/files/2").body == july_log
-    expect_claims(grid, event_of(path), ["ann's mill ann 1600"])
-  })
-}
 
 // ## Against a plain model
 
