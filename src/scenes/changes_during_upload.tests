@@ -1,4 +1,5 @@
 // What a claim gets if its facility, its event or its sender changes while it's under way.
+import json
 import server/scenarios {
   Reply, becomes_true, count_files_containing, count_writes_containing, set_disk_fault,
 }
@@ -66,6 +67,31 @@ test "a slow upload isn't settled on terms that have changed meanwhile" {
     scene = set_up_claim()
     expect send_during_changes(scene, usual_form(), [change]).status() == status
     expect scene.grid.get(scene.path).status() == 404 and count_files_containing(log_header) == 0
+  })
+}
+
+test "a claim that's sent again after a change of time zone is read by the new clock" {
+  with_server(() => {
+    Scene { grid, ann, mill, path, .. } = set_up_claim()
+    reply = send_during(ann, path, () => {
+      expect update(grid, mill, Facility { time_zone: "America/Chicago" }).status() == 204
+    })
+
+    expect reply.status() == 409 and reply.text_at("error") == "facility_changed"
+
+    again = send_claim(ann, path)
+    starts = List<Text>.filled_by(3, i => "2026-07-14T14:{(15 * i).zero_pad(2)}:00-05:00")
+    expect again.status() == 422 and again.json_at("missing") == json.encode(starts)
+    expect again.int_at("outside_event.size") == 1 and again.int_at("outside_event.0.line") == 2
+  })
+}
+
+test "a log that's too long gets 413, unless its event has been withdrawn meanwhile" {
+  padded = File { ..log_file(), content: log_file().content + "\n".repeat(1 << 20).bytes }
+  with_server(() => {
+    scene = set_up_claim()
+    expect send_claim(scene.ann, scene.path, [interval_file(), padded]).status() == 413
+    expect send_during_changes(scene, [interval_file(), padded], [:withdrawn]).status() == 404
   })
 }
 

@@ -1,8 +1,9 @@
 // Which files are unreadable, as those that contradict themselves are, and which odd ones are read.
 import server/scenarios { Reply }
 import ./setup {
-  afternoon, claim_path, exported, Facility, imported, interval_file, log_file, register, Scene,
-  send_claim, set_up_claim, solar_file, usual_readings, with_column, with_server,
+  afternoon, claim_path, Event, exported, Facility, File, imported, interval_file, log_file,
+  log_for, register, Scene, send_claim, set_up_claim, sheet_of, solar_file, usual_readings,
+  with_column, with_server,
 }
 
 with scenarios
@@ -116,5 +117,64 @@ test "a row that's ignored may have any unit" {
     Scene { ann, path, .. } = set_up_claim(Facility { channels: [imported("main")] })
     reply = send_claim(ann, path, [interval_file(file), log_file()])
     expect reply.status() == 201 and reply.int_at("reduction_wh") == 9500
+  })
+}
+
+test "a row is told of its channel first, and then of its time, its unit and its amount" {
+  (row, reason) = each(
+    (
+      "solar,2026-07-14 15:05,1.5,kWh",
+      "channel says solar, but the file was sent in intervals.main",
+    ),
+    ("main,2026-07-14 15:05,1.5,kWh", "start must be on a quarter-hour"),
+    ("main,2026-07-14 15:00,1.5,kWh", `unit says "kWh", but the amount is under wh`),
+    ("main,2026-07-14 15:00,1.5,Wh", "wh must be a whole number from 0 to 1000000000000"),
+  )
+  form = [interval_file("channel,start,wh,unit\n{row}\n", "intervals.main"), log_file()]
+  with_server(() => {
+    Scene { ann, path, .. } = set_up_claim(with_solar())
+    expect unreadable_in(send_claim(ann, path, form)) == ["m.csv:2: {reason}"]
+  })
+}
+
+test "two logs that are joined are unreadable at the second one's header" {
+  joined = File { ..log_file(), content: log_file().content + log_file().content }
+  with_server(() => {
+    Scene { ann, path, .. } = set_up_claim()
+    expect unreadable_in(send_claim(ann, path, [interval_file(), joined]))
+      == ["log.csv:3: shed must be a time such as 2027-07-14 15:00"]
+  })
+}
+
+test "a line break in a quoted cell counts in the sheet's line numbers" {
+  file = with_column(usual_readings, ["note", "\"two\nlines\"", "", ""])
+  with_server(() => {
+    Scene { ann, path, .. } = set_up_claim()
+    reply = send_claim(ann, path, [interval_file(file), log_file()])
+    expect reply.status() == 201 and reply.int_at("reduction_wh") == 9500
+    expect sheet_of(ann, path).map(row => row[6]) == ["line", "2", "4", "5"]
+  })
+}
+
+test "a half-hour that the clocks repeat is read as its first pass and then its second" {
+  time_zone = "Australia/Lord_Howe"
+  event = Event { time_zone, start: "2026-04-05T01:30+11:00", end: "2026-04-05T02:00+10:30" }
+  file = """
+    start,wh
+    2026-04-05 01:30,1000
+    2026-04-05 01:45,2000
+    2026-04-05 01:30,3000
+    2026-04-05 01:45,6000
+    """
+  with_server(() => {
+    Scene { ann, path, .. } = set_up_claim(Facility { time_zone }, event)
+    reply = send_claim(ann, path, [interval_file(file), log_for(event)])
+    expect reply.status() == 201 and reply.int_at("reduction_wh") == 9000
+    expect sheet_of(ann, path)[1..].map(row => row[..4].join(",")) == [
+      "2026-04-05T01:30:00+11:00,5000,1000,4000",
+      "2026-04-05T01:45:00+11:00,5000,2000,3000",
+      "2026-04-05T01:30:00+10:30,5000,3000,2000",
+      "2026-04-05T01:45:00+10:30,5000,6000,0",
+    ]
   })
 }

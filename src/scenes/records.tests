@@ -5,8 +5,9 @@ import sha256
 import server/scenarios
 import ../helpers
 import ./setup {
-  Event, Facility, File, flat_baseline, interval_file, log_file, record_paths, Scene, send_claim,
-  set_up_claim, sheet_of, sign_up, update, usual_readings, with_server,
+  call_event, claim_path, Event, Facility, File, flat_baseline, id_of, interval_file, log_file,
+  log_for, record_paths, Scene, send_claim, set_up_claim, sheet_of, sign_up, update, usual_readings,
+  with_server,
 }
 
 with scenarios
@@ -111,6 +112,25 @@ test "files come back byte for byte, and a file's name can't run as a formula" {
     expect grid.get("{path}/files/2").body == usual_readings
     expect ["0", "3"].all(number => grid.get("{path}/files/{number}").status() == 404)
     expect sheet_of(grid, path)[1][5] == "'=1+1"
+  })
+}
+
+test "a facility's claims come in pages, beginning with the event that was called last" {
+  day_before = Event { start: "2026-07-13T15:00", end: "2026-07-13T15:45" }
+  form = [interval_file(usual_readings.replace("07-14", "07-13")), log_for(day_before)]
+  with_server(() => {
+    Scene { grid, ann, mill, event, path } = set_up_claim()
+    called_last = call_event(grid, day_before)
+    expect send_claim(ann, claim_path(mill, called_last), form).status() == 201
+    expect send_claim(ann, path).status() == 201
+
+    first = ann.get("{mill}/claims?limit=1")
+    second = ann.get("{mill}/claims?limit=1&from={first.text_at("next")}")
+    expect first.int_at("items.size") == 1 and first.text_at("items.0.event") == id_of(called_last)
+    expect second.int_at("items.size") == 1 and second.text_at("items.0.event") == id_of(event)
+    expect second.json_at("next") == "null"
+    expect ann.get("{mill}/claims?limit=200").status() == 200
+    expect ann.get("{mill}/claims?limit=201").status() == 400
   })
 }
 
