@@ -7,17 +7,17 @@ import server/private_rows { Private }
 import server/rules
 import server/slots
 import server/verbs { Verbs }
-import ./access
 import ./assessment { Rejection }
+import ./attempts { Attempt, Terms }
 import ./baseline
 import ./channels { channel_count, Channels }
 import ./claim_form { Upload }
 import ./local_time
 import ./memory
-import ./quarter_hours { Span }
+import ./quarter_hours
 import ./records
 import ./settlement { Settlement }
-import ./state { Claim, database, Facility, KeptFile, State }
+import ./state { Claim, database, KeptFile }
 
 pub fn add_routes(edit router: http.Router<Text>) {
   router.read("GET /facilities/:facility/claims/:event/form", open_form)
@@ -36,52 +36,12 @@ pub fn add_routes(edit router: http.Router<Text>) {
   })
 }
 
-// What a claim is settled against.
-data Terms { event: Span, facility: Facility }
-
-// Fails unless the caller may claim for this event now.
-fn terms_for(
-  state: State,
-  caller: SignedIn<Text>,
-  facility_id: Str,
-  event_id: Str,
-  now: Moment,
-) -> Terms {
-  claim succeeds
-    == (state.managers.row(facility_id) == caller.id
-      and state.facilities.row(facility_id)?.owner == facility_id
-      and state.events.row(event_id) is some(called)
-      and called.span.ends_at() <= now
-      and not state.is_credited_during(facility_id, called.span))
-
-  claim if succeeds {
-    state.events.row(event_id)?.span == result.event
-      and state.facilities.row(facility_id) == Private(facility_id, result.facility)
-  }
-
-  claim if not access.may_see(state, caller, facility_id) {
-    fails refusal and identical(refusal, error.not_found())
-  }
-
-  viewer = access.claimant_for(state, caller, facility_id)
-  event = error.found(state.events.get(event_id)).span
-  if now < event.ends_at() {
-    fail error.conflict("The event isn't over.", code: "event_not_over")
-  }
-
-  if state.is_credited_during(facility_id, event) {
-    fail error.conflict("The facility already has a claim for that time.", code: "already_claimed")
-  }
-
-  Terms { event, facility: access.facility(state, viewer) }
-}
-
 data NeededInterval { start: Text, baseline_wh: Int }
 data BlankForm is Json { time_zone: Text, channels: Channels, intervals: List<NeededInterval> }
 
 // Shows what the files have to cover. It saves nothing, so a claim can be sent without it.
 fn open_form(caller: SignedIn<Text>, facility: Str, event: Str) -> BlankForm {
-  blank_form(terms_for(database.state(), caller, facility, event, Clock.now()))
+  blank_form(attempts.begin(caller, facility, event).terms)
 }
 
 fn blank_form(terms: Terms) -> BlankForm {
@@ -110,6 +70,16 @@ fn blank_form(terms: Terms) -> BlankForm {
 // rejection can take nearly 50 MB, and the library doesn't limit how many of those wait.
 const uploads_per_member = slots.Limit { name: "uploads", max_per_key: 4 }
 
+// A claim gets the first of these refusals that applies:
+// 1. It can't be begun (404, 403 or 409).
+// 2. Its sender has too many uploads under way (429).
+// 3. Its form doesn't arrive, or isn't a form at all (such as 408 or 415).
+// 4. It could no longer be begun, so it gets what a fresh one would (401, 404, 403 or 409).
+// 5. Its form has the wrong parts, or is too large (400 or 413).
+// 6. Its facility's channels have changed (409).
+// 7. Its files are faulty (422).
+// 8. There's no memory to save it (507).
+// 9. As it's saved, it could no longer be begun, or its facility has changed in any way (409).
 fn submit(
   caller: SignedIn<Text>,
   edit out: http.Stream,
@@ -117,32 +87,28 @@ fn submit(
   event: Str,
   request: Request,
 ) {
-  terms = terms_for(database.state(), caller, facility, event, Clock.now())
-  slots.try_run(uploads_per_member, caller.id, () => {
-    content_type = request.header("content-type")
-    uploads = claim_form.receive(
-      content_type,
-      terms.facility.channels,
-      () => out.next_chunk(request),
-    ) catch e {
-      // There's no use in mending a form that could no longer be sent.
-      if e.status is 400 | 413 { _ = fresh_terms(caller, facility, event) }
-      fail e
-    }
-
-    response = memory.in_turn(load_of(terms, uploads), () => {
-      // Even a rejection would mislead, if it listed faults in channels that have since been
-      // changed.
-      if fresh_terms(caller, facility, event).facility.channels != terms.facility.channels {
-        fail facility_changed()
-      }
-
-      decide(caller, facility, event, terms, uploads, request)
-    })
-
-    deliver(edit out, response)
-  }) else fail error.new(429, "You have too many uploads under way.", code: "busy")
+  attempt = attempts.begin(caller, facility, event)
+  slots.try_run(uploads_per_member, caller.id, () => receive_and_answer(attempt, request, edit out))
+    else fail error.new(429, "You have too many uploads under way.", code: "busy")
 }
+
+fn receive_and_answer(attempt: Attempt, request: Request, edit out: http.Stream) {
+  uploads = receive(attempt, request, edit out)
+  submission = Submission { attempt, uploads, load: load_of(attempt.terms, uploads) }
+  response = memory.in_turn(submission.load, () => decide(submission, request))
+  deliver(edit out, response)
+}
+
+fn receive(attempt: Attempt, request: Request, edit out: http.Stream) -> List<Upload> {
+  (content_type, channels) = (request.header("content-type"), attempt.terms.facility.channels)
+  claim_form.receive(content_type, channels, () => out.next_chunk(request)) catch e {
+    if e.status is 400 | 413 { attempt.check_before_refusing() }
+    fail e
+  }
+}
+
+// A claim whose form has arrived.
+data Submission { attempt: read Attempt, uploads: [Upload], load: memory.Load }
 
 fn load_of(terms: Terms, uploads: [Upload]) -> memory.Load {
   memory.Load {
@@ -153,47 +119,18 @@ fn load_of(terms: Terms, uploads: [Upload]) -> memory.Load {
   }
 }
 
-// Fails as a claim would if it were begun now, by the same session.
-fn fresh_terms(caller: SignedIn<Text>, facility_id: Str, event_id: Str) -> Terms {
-  state = database.state()
-  access.check_still_claimant(state, database.members(), caller, facility_id)
-  terms_for(state, caller, facility_id, event_id, Clock.now())
-}
-
-fn facility_changed() -> error.Error {
-  error.conflict(
-    "The facility was changed during the upload, so send it again.",
-    code: "facility_changed",
-  )
-}
-
-// Sends a JSON response, and waits while the client reads a long one.
-fn deliver(edit out: http.Stream, response: Response) {
-  body = response.bytes() else panic("nothing in it is secret")
-  out.send_with(http.json(response.status, ""), writer => {
-    writer.set_length(body.size)
-    writer.add(body)
-  })
-}
-
-fn decide(
-  caller: SignedIn<Text>,
-  facility_id: Str,
-  event_id: Str,
-  terms: Terms,
-  uploads: [Upload],
-  request: Request,
-) -> Response {
-  spec facility_zone = local_time.zone_named(terms.facility.time_zone)
+fn decide(submission: Submission, request: Request) -> Response {
+  spec terms = submission.attempt.terms
   spec expected = assessment.assess(
-    uploads, terms.event, terms.facility.baseline_wh, terms.facility.channels, facility_zone,
+    submission.uploads,
+    terms.event,
+    terms.facility.baseline_wh,
+    terms.facility.channels,
+    local_time.zone_named(terms.facility.time_zone),
   )
 
-  claim before keep(_, kept_facility, kept_event, approved) {
-    kept_facility == facility_id
-      and kept_event == event_id
-      and approved.terms == terms
-      and approved.uploads == uploads
+  claim before keep(approved) {
+    identical(approved.submission, submission)
       and expected is :accepted(settled)
       and approved.settled == settled
   }
@@ -203,15 +140,17 @@ fn decide(
     identical(result, http.json(422, json.encode(rejection)))
   }
 
+  submission.attempt.check_before_assessing()
+  Terms { event, facility } = submission.attempt.terms
   verdict = request.compute(() => {
-    local_zone = local_time.zone_named(terms.facility.time_zone)
+    local_zone = local_time.zone_named(facility.time_zone)
     assessment.assess(
-      uploads, terms.event, terms.facility.baseline_wh, terms.facility.channels, local_zone,
+      submission.uploads, event, facility.baseline_wh, facility.channels, local_zone,
     )
   })
 
   match verdict {
-    :accepted(settled) => keep(caller, facility_id, event_id, Approved { terms, uploads, settled })
+    :accepted(settled) => keep(Approved { submission, settled })
     :rejected(rejection) => reject(rejection, request)
   }
 }
@@ -223,37 +162,43 @@ fn reject(rejection: Rejection, request: Request) -> Response {
 }
 
 // A claim that's ready to be saved. The store's rules are proved from its claims.
-type Approved { terms: Terms, uploads: [Upload], settled: Settlement }
-  claim @settled.channels == @terms.facility.channels
-  claim @settled.intervals.size == @terms.event.size()
+type Approved { submission: Submission, settled: Settlement }
+  claim @settled.channels == @submission.attempt.terms.facility.channels
+  claim @settled.intervals.size == @submission.attempt.terms.event.size()
   claim every i, interval in @settled.intervals {
-    interval.quarter_hour == @terms.event.first + i
+    interval.quarter_hour == @submission.attempt.terms.event.first + i
       and interval.readings.size == max(@settled.channels.size, 1)
-      and every reading in interval.readings { assessment.is_from_interval_file(reading, @uploads) }
+      and every reading in interval.readings {
+        assessment.is_from_interval_file(reading, @submission.uploads)
+      }
   }
 
 // `stored` has a file for each upload.
 fn Approved.to_claim(self, now: Moment, manager: Str, stored: [attachments.File]) -> Claim {
-  claim result.covers(@terms.event) and result.is_traceable()
-  claim result.settlement == @settled and result.time_zone == @terms.facility.time_zone
+  spec terms = @submission.attempt.terms
+  claim result.covers(terms.event) and result.is_traceable()
+  claim result.settlement == @settled and result.time_zone == terms.facility.time_zone
 
+  Submission { attempt, uploads, .. } = @submission
   Claim {
     accepted_at: now,
     submitted_by: manager,
-    time_zone: @terms.facility.time_zone,
+    time_zone: attempt.terms.facility.time_zone,
     settlement: Frozen.of(@settled),
-    files: List.filled_by(@uploads.size, i => KeptFile {
-      kind: @uploads[i].kind,
-      name: @uploads[i].name,
+    files: List.filled_by(uploads.size, i => KeptFile {
+      kind: uploads[i].kind,
+      name: uploads[i].name,
       stored: stored[i],
     }),
   }
 }
 
 // Saves the files and the settlement in one change.
-fn keep(caller: SignedIn<Text>, facility_id: Str, event_id: Str, approved: Approved) -> Response {
-  memory.check_room_to_save(load_of(approved.terms, approved.uploads))
-  contents = approved.uploads.map(upload => upload.content[..])
+fn keep(approved: Approved) -> Response {
+  Submission { attempt, uploads, load } = approved.submission
+  Attempt { caller, facility_id, event_id, .. } = attempt
+  memory.check_room_to_save(load)
+  contents = uploads.map(upload => upload.content[..])
   folder = database.upload_folder()
   summary = attachments.create_many(
     rules.caller(caller),
@@ -262,11 +207,7 @@ fn keep(caller: SignedIn<Text>, facility_id: Str, event_id: Str, approved: Appro
     contents,
     database,
     (state, tx, stored) => {
-      // Much can change during a slow upload, so everything is checked again.
-      if terms_for(state, caller, facility_id, event_id, tx.now) != approved.terms {
-        fail facility_changed()
-      }
-
+      attempt.check_before_saving(state, tx.now)
       manager = tx.members.get(tx.user_id) else panic("the caller is a member")
       accepted = approved.to_claim(tx.now, manager.name, stored)
       state.claims.insert((facility_id, event_id), Private(facility_id, accepted))
@@ -275,4 +216,13 @@ fn keep(caller: SignedIn<Text>, facility_id: Str, event_id: Str, approved: Appro
   )
 
   http.json_of(201, summary)
+}
+
+// Sends a JSON response, and waits while the client reads a long one.
+fn deliver(edit out: http.Stream, response: Response) {
+  body = response.bytes() else panic("nothing in it is secret")
+  out.send_with(http.json(response.status, ""), writer => {
+    writer.set_length(body.size)
+    writer.add(body)
+  })
 }
