@@ -19,7 +19,10 @@ pub const operator_role = 2
 // main.stet makes the operator's role the one that counts as staff.
 pub type Operator = http.Staff<Text>
 
-pub fn sees_every_facility(caller: SignedIn<Text>) -> Bool { caller.role >= auditor_role }
+pub fn sees_every_facility(caller: SignedIn<Text>) -> Bool { is_overseer(caller.role) }
+
+// Whether it's the role of an auditor or the operator.
+fn is_overseer(role: Int) -> Bool { role >= auditor_role }
 
 pub spec fn may_see(state: State, caller: SignedIn<Text>, facility_id: Str) -> Bool {
   state.managers.row(facility_id) is some(manager_id)
@@ -48,13 +51,13 @@ pub fn claimant_for(state: State, caller: SignedIn<Text>, facility_id: Str) -> V
     identical(refusal, error.not_found())
   }
 
-  viewer = viewer_for(state, caller, facility_id)
-  if state.managers.get(facility_id) != caller.id { fail not_the_manager() }
-  viewer
+  check_manager(state, caller.id, caller.role, facility_id)
+  viewer_for(state, caller, facility_id)
 }
 
 // `caller` is as they were when their request began, and a slow one can outlast their session or
-// their role. This refuses them as sign-in and `claimant_for` would refuse a new request.
+// their role. This refuses them as sign-in and `claimant_for` would refuse a new request. So put
+// any new rule on who may claim in `check_manager`, which both use.
 pub fn check_still_claimant(
   state: State,
   members: Members,
@@ -62,10 +65,15 @@ pub fn check_still_claimant(
   facility_id: Str,
 ) {
   if not has_session(members, caller) { fail error.new(401, "sign in to do this", code: "bad_key") }
-  if state.managers.get(facility_id) == caller.id { return }
-
   member = members.get(caller.id) else panic("members are never removed")
-  fail if member.role >= auditor_role { not_the_manager() } else { error.not_found() }
+  check_manager(state, caller.id, member.role, facility_id)
+}
+
+// Only someone who may see the facility is told that they aren't its manager.
+fn check_manager(state: State, member_id: Str, role: Int, facility_id: Str) {
+  if error.found(state.managers.get(facility_id)) == member_id { return }
+  if not is_overseer(role) { fail error.not_found() }
+  fail error.forbidden("Only the facility's manager can claim for it.")
 }
 
 fn has_session(members: Members, caller: SignedIn<Text>) -> Bool {
@@ -74,10 +82,6 @@ fn has_session(members: Members, caller: SignedIn<Text>) -> Bool {
     if e.status is not 401 | 403 { fail e }
     e.status == 403
   }
-}
-
-fn not_the_manager() -> error.Error {
-  error.forbidden("Only the facility's manager can claim for it.")
 }
 
 pub fn Viewer.facility_id(self) -> Str { @reader.owner }
