@@ -5,12 +5,40 @@ import ./quarter_hours { Span }
 import ./settlement { Reading, WattHours }
 import ./uploaded_csv { bad_row, quoted, Row }
 
-type KilowattHours = Decimal(3)
+// How a file says whose its rows are.
+type ChannelSource =
+  // The facility has no channels, so every row is for its one import.
+  | unregistered
+  // The file was sent in intervals.NAME, so every row is for that channel.
+  | field(Size)
+  // The file was sent in intervals, so each row names its channel in the `channel` column.
+  | column
+
+fn ChannelSource.of(channels: Channels, sent_as: Size?) -> ChannelSource {
+  if channels.is_empty() { return :unregistered }
+  if sent_as is some(channel) { :field(channel) } else { :column }
+}
+
+// Returns the columns that the file needs, and the others that are read if it has them.
+fn ChannelSource.columns(self) -> (List<Str>, List<Str>) {
+  match self {
+    :unregistered => (["start"], ["wh", "kwh", "unit"])
+    :field(_) => (["start"], ["wh", "kwh", "unit", "channel"])
+    :column => (["start", "channel"], ["wh", "kwh", "unit"])
+  }
+}
 
 // Returns the readings that fall in the event. Any other row needs only a readable time, so a gap
-// in the meter's record at another hour doesn't hold up a claim.
+// in the meter's record at another hour doesn't hold up a claim. `sent_as` is the channel that the
+// file's field named, if any.
 //
-// `sent_as` is the channel that the whole file is for, if its field named one.
+// It fails at the first bad line, such as a second header that differs from the first. A row in the
+// event is told the first of these faults that it has:
+// 1. It names another of the facility's channels than the file's field did.
+// 2. It doesn't start on a quarter-hour.
+// 3. The file has both a `wh` and a `kwh` column, or neither.
+// 4. Its `unit` isn't that of its amount's column.
+// 5. Its amount can't be read.
 pub fn read(
   content: [u8],
   file: Int,
@@ -29,23 +57,21 @@ pub fn read(
     every reading in result { reading.channel == channel }
   }
 
-  only_channel: Size? = if channels.is_empty() { 0 } else { sent_as }
-  required: List<Str> = if only_channel is none { ["start", "channel"] } else { ["start"] }
-  var optional: List<Str> = ["wh", "kwh", "unit"]
-  if not channels.is_empty() { optional.push("channel") }
-
+  source = ChannelSource.of(channels, sent_as)
+  (required, optional) = source.columns()
   var readings = List<Reading>(), orders = List.filled(channel_count(channels), RowOrder {})
-  uploaded_csv.each_row(content, required, optional, marker: "start", row => {
-    // Meters also list other things, such as reactive power.
-    channel = (only_channel else read_channel(row, channels)) else return
+  uploaded_csv.each_row(content, required, optional, second_header_column: "start", row => {
+    channel: Size = match source {
+      :unregistered => 0
+      :field(sent) => sent
+      // Meters also list other things, such as reactive power.
+      :column => named_channel(row, channels) else return
+    }
+
     start = read_start(row, edit orders[channel], event, local_zone) else return
     if not touches(event, start) { return }
 
-    if read_channel(row, channels) is some(named) and named != channel {
-      (said, sent) = (channels[named].name, channels[channel].name)
-      fail bad_row(row, "channel says {said}, but the file was sent in intervals.{sent}")
-    }
-
+    if source is :field(sent) { check_channel_cell(row, channels, sent) }
     quarter_hour =
       quarter_hours.starting_at(start) else fail bad_row(row, "start must be on a quarter-hour")
     amount_wh = read_energy(row)
@@ -56,8 +82,16 @@ pub fn read(
 }
 
 // Returns none if the row names none of the facility's channels.
-fn read_channel(row: Row, channels: Channels) -> Size? {
-  if channels.is_empty() { none } else { position_of(channels, try row.get("channel")) }
+fn named_channel(row: Row, channels: Channels) -> Size? {
+  position_of(channels, try row.get("channel"))
+}
+
+// The file may have been sent in another channel's field by mistake.
+fn check_channel_cell(row: Row, channels: Channels, sent_as: Size) {
+  if named_channel(row, channels) is some(named) and named != sent_as {
+    (said, sent) = (channels[named].name, channels[sent_as].name)
+    fail bad_row(row, "channel says {said}, but the file was sent in intervals.{sent}")
+  }
 }
 
 // Whether any part of a reading that begins at `start` is in the event.
@@ -123,30 +157,36 @@ fn RowOrder.guess_pass(edit self, first: Moment, second: Moment) -> Moment {
   start
 }
 
+// The columns that a file's amounts may be in, and what each one's cells must be.
+table AmountColumn | must_be: Str {
+  wh               | "a whole number from 0 to 1000000000000"
+  kwh              | "from 0 to 1000000000, with at most three decimal places"
+}
+
+type KilowattHours = Decimal(3)
+
+fn AmountColumn.parse(self, cell: Str) -> WattHours? {
+  match self {
+    :wh => WattHours.of(try cell.to_int())
+    :kwh => WattHours.of(try KilowattHours.read(cell)?.units)
+  }
+}
+
 fn read_energy(row: Row) -> WattHours {
-  match (row.get("wh"), row.get("kwh")) {
-    (some(wh), none) => {
-      check_unit(row, "wh")
-      watt_hours(wh.to_int())
-        else fail bad_row(row, "wh must be a whole number from 0 to 1000000000000")
-    }
-    (none, some(kwh)) => {
-      check_unit(row, "kwh")
-      watt_hours(KilowattHours.read(kwh)?.units) else fail bad_row(
-        row,
-        "kwh must be from 0 to 1000000000, with at most three decimal places",
-      )
-    }
+  (column, cell) = match (row.get("wh"), row.get("kwh")) {
+    (some(wh), none) => (AmountColumn.wh, wh)
+    (none, some(kwh)) => (AmountColumn.kwh, kwh)
     _ => fail bad_row(row, "the file must have a column called wh or kwh, and not both")
   }
+
+  check_unit(row, column)
+  column.parse(cell) else fail bad_row(row, "{column.name} must be {column.must_be}")
 }
 
 // Nothing is converted, since either the unit or the column's name may be the mistake.
-fn check_unit(row: Row, amount_column: Str) {
+fn check_unit(row: Row, column: AmountColumn) {
   unit = row.get("unit") else return
-  if not unit.is_empty() and not unit.equals_no_case_ascii(amount_column) {
-    fail bad_row(row, "unit says {quoted(unit)}, but the amount is under {amount_column}")
+  if not unit.is_empty() and not unit.equals_no_case_ascii(column.name) {
+    fail bad_row(row, "unit says {quoted(unit)}, but the amount is under {column.name}")
   }
 }
-
-fn watt_hours(amount: Int?) -> WattHours? { WattHours.of(try amount) }

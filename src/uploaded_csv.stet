@@ -13,13 +13,14 @@ pub type Row { pub readonly line: Int, names: [Text], cells: [Text] }
 // Calls `read_row` for each row that isn't blank. A column's name may be in any case. Columns that
 // nobody asks for may share a name, and may hold text that isn't UTF-8.
 //
-// A row whose cell in `marker` is that column's own name is a second header, as where two files
-// were joined. It's refused unless it repeats the first, and is then passed on like any other row.
+// A row whose cell in `second_header_column` is that column's own name is a second header, as where
+// two files were joined. It's refused unless it repeats the first, and is then passed on like any
+// other row.
 pub fn each_row(
   content: [u8],
   required: [Str],
   optional: [Str] = [],
-  marker: Str? = none,
+  second_header_column: Str? = none,
   read_row: fn(Row) fails Unreadable,
 ) {
   text = content.utf8_lossy()
@@ -29,14 +30,14 @@ pub fn each_row(
     _ = rows.next()
     names = rows.row.map(name => name.trim().lower_ascii())
     check_header(rows.line, names, required, optional)
-    marker_at = names.find_where(name => marker == name[..])
+    second_header_at = names.find_where(name => second_header_column == name[..])
 
     while rows.next() {
       // A spreadsheet saves a blank row as ",,".
       if rows.row.all(cell => cell.is_blank()) { continue }
 
       row = Row { line: rows.line, names, cells: rows.row }
-      if marker_at is some(at) and row.repeats_name(at) { check_second_header(row) }
+      if second_header_at is some(at) and row.repeats_name(at) { check_second_header(row) }
       if row.cells.size != names.size {
         fail bad_row(row, "a row has a different number of cells than the header")
       }
