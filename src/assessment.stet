@@ -47,25 +47,15 @@ pub fn assess(
   spec sent = all_readings(uploads, event, channels, local_zone)
   spec periods = all_periods(uploads, local_zone)
   spec bad_files = all_unreadable(uploads, event, channels, local_zone)
+  spec expected_baselines = baseline.during(event, baseline_wh, local_zone)
 
   claim (result is :accepted(_))
-    == (bad_files.is_empty()
-      and (every channel in 0..max(channels.size, 1) {
-        settlement.is_covered(event, sent, channel)
-      })
-      and every period in periods {
-        event.starts_at() <= period.shed and period.restored <= event.ends_at()
-      })
+    == (bad_files.is_empty() and settlement.is_acceptable(event, channels, sent, periods))
 
   claim if result is :accepted(settled) {
-    settled.channels == channels
-      and settled.intervals.size == event.size()
-      and settled.reduction_wh == settled.intervals.sum(interval => interval.reduction_wh)
-      and every i, interval in settled.intervals {
-        interval.quarter_hour == event.first + i
-          and interval.baseline_wh == baseline.during(event, baseline_wh, local_zone)[i]
-          and settlement.is_settled(interval, channels, sent)
-          and every reading in interval.readings { is_from_interval_file(reading, uploads) }
+    settlement.is_settlement_of(settled, event, expected_baselines, channels, sent)
+      and every interval in settled.intervals {
+        every reading in interval.readings { is_from_interval_file(reading, uploads) }
       }
   }
 

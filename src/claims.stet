@@ -5,6 +5,7 @@ import server/attachments
 import server/http { Request, Response, SignedIn }
 import server/private_rows { Private }
 import server/rules
+import server/saved_state { Tx }
 import server/slots
 import server/verbs { Verbs }
 import ./assessment { Rejection }
@@ -17,7 +18,7 @@ import ./memory
 import ./quarter_hours
 import ./records
 import ./settlement { Settlement }
-import ./state { Claim, database, KeptFile }
+import ./state { Claim, database, KeptFile, State }
 
 pub fn add_routes(edit router: http.Router<Text>) {
   router.read("GET /facilities/:facility/claims/:event/form", open_form)
@@ -167,7 +168,7 @@ type Approved { submission: Submission, settled: Settlement }
   claim @settled.intervals.size == @submission.attempt.terms.event.size()
   claim every i, interval in @settled.intervals {
     interval.quarter_hour == @submission.attempt.terms.event.first + i
-      and interval.readings.size == max(@settled.channels.size, 1)
+      and interval.readings.size == settlement.channels_to_cover(@settled.channels)
       and every reading in interval.readings {
         assessment.is_from_interval_file(reading, @submission.uploads)
       }
@@ -196,26 +197,28 @@ fn Approved.to_claim(self, now: Moment, manager: Str, stored: [attachments.File]
 // Saves the files and the settlement in one change.
 fn keep(approved: Approved) -> Response {
   Submission { attempt, uploads, load } = approved.submission
-  Attempt { caller, facility_id, event_id, .. } = attempt
   memory.check_room_to_save(load)
   contents = uploads.map(upload => upload.content[..])
-  folder = database.upload_folder()
   summary = attachments.create_many(
-    rules.caller(caller),
-    facility_id,
-    folder,
+    rules.caller(attempt.caller),
+    attempt.facility_id,
+    database.upload_folder(),
     contents,
     database,
-    (state, tx, stored) => {
-      attempt.check_before_saving(state, tx.now)
-      manager = tx.members.get(tx.user_id) else panic("the caller is a member")
-      accepted = approved.to_claim(tx.now, manager.name, stored)
-      state.claims.insert((facility_id, event_id), Private(facility_id, accepted))
-      records.summarize(event_id, accepted)
-    },
+    (state, tx, stored) => approved.insert(edit state, tx, stored),
   )
 
   http.json_of(201, summary)
+}
+
+fn Approved.insert(self, edit state: State, tx: Tx, stored: [attachments.File]) -> records.Summary {
+  attempt = @submission.attempt
+  attempt.check_before_saving(state, tx.now)
+  manager = tx.members.get(tx.user_id) else panic("the caller is a member")
+  accepted = @to_claim(tx.now, manager.name, stored)
+  Attempt { facility_id, event_id, .. } = attempt
+  state.claims.insert((facility_id, event_id), Private(facility_id, accepted))
+  records.summarize(event_id, accepted)
 }
 
 // Sends a JSON response, and waits while the client reads a long one.

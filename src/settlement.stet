@@ -29,28 +29,14 @@ pub data Faults { channels: List<ChannelFaults>, outside: List<Period> }
 
 pub fn Faults.is_empty(self) -> Bool { @channels.is_empty() and @outside.is_empty() }
 
-pub spec fn times_read(readings: [Reading], channel: Int, quarter_hour: Int) -> Int {
-  readings.count(reading => reading.channel == channel and reading.quarter_hour == quarter_hour)
-}
-
-// The channel has exactly one reading in each of the event's quarter-hours.
-pub spec fn is_covered(event: Span, readings: [Reading], channel: Int) -> Bool {
-  every quarter_hour in event.first..event.end { times_read(readings, channel, quarter_hour) == 1 }
-}
-
-// Each is later than the one before it, so none comes twice.
-pub spec fn is_rising(listed: [QuarterHour]) -> Bool {
-  every i in 1..listed.size { listed[i - 1] < listed[i] }
-}
-
 pub fn find_faults(event: Span, channels: Channels, readings: [Reading], log: [Period]) -> Faults {
-  claim every channel in 0..max(channels.size, 1) {
+  claim every channel in 0..channels_to_cover(channels) {
     result.channels.any(listed => listed.channel == channel)
       == not is_covered(event, readings, channel)
   }
 
   claim every listed in result.channels {
-    listed.channel < max(channels.size, 1)
+    listed.channel < channels_to_cover(channels)
       and listed == check_channel(event, readings, listed.channel)
   }
 
@@ -58,14 +44,7 @@ pub fn find_faults(event: Span, channels: Channels, readings: [Reading], log: [P
     result.channels[i - 1].channel < result.channels[i].channel
   }
 
-  claim every period: Period {
-    result.outside.has(period)
-      == (log.has(period)
-        and (period.shed < event.starts_at() or period.restored > event.ends_at()))
-  }
-
-  claim result.outside
-    == log.filter(period => period.shed < event.starts_at() or period.restored > event.ends_at())
+  claim result.outside == log.filter(period => not lies_within(period, event))
 
   var at_fault = List<ChannelFaults>()
   for channel in 0..channel_count(channels) {
@@ -178,27 +157,14 @@ pub fn settle(
   require baselines.size == event.size()
 
   claim never panics
-  claim (result is :accepted(_))
-    == ((every channel in 0..max(channels.size, 1) { is_covered(event, readings, channel) })
-      and every period in log {
-        event.starts_at() <= period.shed and period.restored <= event.ends_at()
-      })
-
+  claim (result is :accepted(_)) == is_acceptable(event, channels, readings, log)
   claim if result is :rejected(faults) { faults == find_faults(event, channels, readings, log) }
   claim if result is :accepted(settled) {
-    settled.channels == channels
-      and settled.intervals.size == event.size()
-      and settled.reduction_wh == settled.intervals.sum(interval => interval.reduction_wh)
-      and every i, interval in settled.intervals {
-        interval.quarter_hour == event.first + i
-          and interval.baseline_wh == baselines[i]
-          and is_settled(interval, channels, readings)
-      }
+    is_settlement_of(settled, event, baselines, channels, readings)
   }
 
   // Nobody is left owing energy, or is credited with more than they'd have used, however much they
   // exported.
-  claim if result is :accepted(settled) { 0 <= settled.reduction_wh <= baselines.sum() }
   claim if result is :accepted(settled) {
     every i, interval in settled.intervals { 0 <= interval.reduction_wh <= baselines[i] }
   }
@@ -225,31 +191,6 @@ pub fn settle(
     intervals,
     channels,
   })
-}
-
-// The interval has each channel's reading for its quarter-hour, and earns what they come to.
-pub spec fn is_settled(interval: Interval, channels: Channels, readings: [Reading]) -> Bool {
-  interval.readings.size == max(channels.size, 1)
-    and (every channel, reading in interval.readings {
-      readings.has(reading)
-        and reading.channel == channel
-        and reading.quarter_hour == interval.quarter_hour
-    })
-    and interval.used_wh
-      == max(imported(channels, interval.readings) - exported(channels, interval.readings), 0)
-    and interval.reduction_wh == max(interval.baseline_wh - interval.used_wh, 0)
-}
-
-spec fn imported(channels: Channels, readings: [Reading]) -> Int {
-  readings.sum(reading => if goes_out(channels, reading) { 0 } else { reading.amount_wh })
-}
-
-spec fn exported(channels: Channels, readings: [Reading]) -> Int {
-  readings.sum(reading => if goes_out(channels, reading) { reading.amount_wh } else { 0 })
-}
-
-spec fn goes_out(channels: Channels, reading: Reading) -> Bool {
-  reading.channel < channels.size and channels[reading.channel].direction is :export
 }
 
 // We pay for load that's shed and never for power that's sold, so use stops at zero.
@@ -284,4 +225,84 @@ fn line_up(event: Span, readings: [Reading], channel: Size) -> List<Reading?> {
   }
 
   lined_up
+}
+
+// ## Terms for the claims
+//
+// Some of these look like `channel_count`, `is_within` and `net_use`. Keep them separate from that
+// code, or one slip would change both it and the claim that checks it.
+
+// A facility that has registered no channels has one to cover.
+pub spec fn channels_to_cover(channels: Channels) -> Int { max(channels.size, 1) }
+
+pub spec fn times_read(readings: [Reading], channel: Int, quarter_hour: Int) -> Int {
+  readings.count(reading => reading.channel == channel and reading.quarter_hour == quarter_hour)
+}
+
+// The channel has exactly one reading in each of the event's quarter-hours.
+spec fn is_covered(event: Span, readings: [Reading], channel: Int) -> Bool {
+  every quarter_hour in event.first..event.end { times_read(readings, channel, quarter_hour) == 1 }
+}
+
+// Each is later than the one before it, so none comes twice.
+pub spec fn is_rising(listed: [QuarterHour]) -> Bool {
+  every i in 1..listed.size { listed[i - 1] < listed[i] }
+}
+
+spec fn lies_within(period: Period, event: Span) -> Bool {
+  event.starts_at() <= period.shed and period.restored <= event.ends_at()
+}
+
+// Every channel is covered, and every period lies within the event.
+pub spec fn is_acceptable(
+  event: Span,
+  channels: Channels,
+  readings: [Reading],
+  log: [Period],
+) -> Bool {
+  (every channel in 0..channels_to_cover(channels) { is_covered(event, readings, channel) })
+    and every period in log { lies_within(period, event) }
+}
+
+// It settles each of the event's quarter-hours in order, and its reduction is their sum.
+pub spec fn is_settlement_of(
+  settled: Settlement,
+  event: Span,
+  baselines: [WattHours],
+  channels: Channels,
+  readings: [Reading],
+) -> Bool {
+  settled.channels == channels
+    and settled.intervals.size == event.size()
+    and settled.reduction_wh == settled.intervals.sum(interval => interval.reduction_wh)
+    and every i, interval in settled.intervals {
+      interval.quarter_hour == event.first + i
+        and interval.baseline_wh == baselines[i]
+        and is_settled(interval, channels, readings)
+    }
+}
+
+// The interval has each channel's reading for its quarter-hour, and earns what they come to.
+spec fn is_settled(interval: Interval, channels: Channels, readings: [Reading]) -> Bool {
+  interval.readings.size == channels_to_cover(channels)
+    and (every channel, reading in interval.readings {
+      readings.has(reading)
+        and reading.channel == channel
+        and reading.quarter_hour == interval.quarter_hour
+    })
+    and interval.used_wh
+      == max(imported(channels, interval.readings) - exported(channels, interval.readings), 0)
+    and interval.reduction_wh == max(interval.baseline_wh - interval.used_wh, 0)
+}
+
+spec fn imported(channels: Channels, readings: [Reading]) -> Int {
+  readings.sum(reading => if goes_out(channels, reading) { 0 } else { reading.amount_wh })
+}
+
+spec fn exported(channels: Channels, readings: [Reading]) -> Int {
+  readings.sum(reading => if goes_out(channels, reading) { reading.amount_wh } else { 0 })
+}
+
+spec fn goes_out(channels: Channels, reading: Reading) -> Bool {
+  reading.channel < channels.size and channels[reading.channel].direction is :export
 }
