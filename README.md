@@ -253,6 +253,6 @@ manager adds a claim, and only the operator changes events and facilities.
 - Sequences of claims, new baselines, new channels, new managers and withdrawals, against a plain model.
 - That no reply, list or count tells another manager of a facility or its claims. How long a reply
   takes isn't covered.
-- The largest claims, with no channels and with 12, which test/run.stet sends to the built server.
+- The largest claims, with no channels and with 12, which test/largest_claims.stet sends to the built server.
 - That claims refused for memory leave no files. test/full_memory.stet fills the built server with each
   largest kind of claim, and slow/full_gibibyte.stet, which the gate doesn't run, fills 1 GiB.

@@ -16,8 +16,11 @@ pub data Place { file: Int, name: Text, line: Int }
 // `readings` has only the first few, if `count` is large.
 pub data Doubled { start: Text, count: Int, readings: List<Place> }
 
-const max_readings_shown = 10
-const max_shown_per_channel = 2
+// These limit how many of its readings a doubled entry shows, since each repeats a file's name.
+// With channels there may be 12 times as many entries, so ten of each could take a rejection from
+// 50 MB to 200 MB. Two are enough to show a clash.
+const max_shown_without_channels = 10
+const max_shown_with_channels = 2
 
 pub data ChannelAtFault { name: Text, missing: List<Text>, doubled: List<Doubled> }
 
@@ -140,11 +143,11 @@ fn explain(
     rejection.channels = faults.channels.map(listed => ChannelAtFault {
       name: channels[listed.channel].name,
       missing: labels(listed.missing, local_zone),
-      doubled: locate(listed, max_shown_per_channel, readings, uploads, local_zone),
+      doubled: locate(listed, max_shown_with_channels, readings, uploads, local_zone),
     })
   } else if faults.channels.first() is some(only) {
     rejection.missing = labels(only.missing, local_zone)
-    rejection.doubled = locate(only, max_readings_shown, readings, uploads, local_zone)
+    rejection.doubled = locate(only, max_shown_without_channels, readings, uploads, local_zone)
   }
 
   rejection

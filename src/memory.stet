@@ -8,14 +8,44 @@ import server/slots
 // What a claim's memory depends on.
 pub data Load { quarter_hours: Size, channels: Size, files: Size, file_bytes: Size }
 
-// This is measured, and rounded up by about half. The last 4 MiB is for the store's own work, and
-// for other requests.
+// ## Sizes
+//
+// These are what a claim takes at its peak, measured and then rounded up. A save takes far more
+// than the claim keeps afterward, since the store reads the whole row into a tree to count its
+// files.
+//
+// Measure them again if `Claim` or anything in it grows, or after an upgrade of Stet:
+// 1. Build with `stet build --debug heap`.
+// 2. Start the server afresh for each claim, and send it just that one. Try a claim of one reading,
+//    and then the largest of each kind in test/full_memory.stet.
+// 3. Run `stet profile` on each heap log. A large claim's peak, less the smallest one's, should be
+//    under what `bytes_to_assess` and `bytes_to_save` give for it together.
+// 4. Run test/full_memory.stet and slow/full_gibibyte.stet. They find files left behind if a size
+//    is too small, and too few claims accepted if it's too large.
+
+const bytes_per_reading = 512
+
+// This is for a quarter-hour's own figures, and for its key in the index of those credited.
+const bytes_per_quarter_hour = 1024
+
+// This is for a file's name and the store's record of it. Its content is counted separately.
+const bytes_per_file = 4096
+
+// This is for the store's own work, and for other requests.
+const spare_bytes = 4 << 20
+
 fn Load.bytes_to_save(self) -> Size {
-  512 * @quarter_hours * (@channels + 2) + 4096 * @files + @file_bytes + (4 << 20)
+  @quarter_hours * (bytes_per_quarter_hour + bytes_per_reading * @channels)
+    + bytes_per_file * @files
+    + @file_bytes
+    + spare_bytes
 }
 
-// The worst files are of very short rows, which each become a reading.
+// The worst files are of very short rows, which each become a reading, and take 12 times their
+// size.
 fn Load.bytes_to_assess(self) -> Size { 12 * @file_bytes }
+
+// ## Finding room
 
 // Returns how much more may be used before the runtime begins to stop large requests.
 fn room() -> Size {

@@ -13,9 +13,10 @@ pub data Reading {
   amount_wh: WattHours,
   file: Int,
   line: Int,
-  channel: Size = 0,
+  channel: Size = 0,  // A reading that was saved before channels has none, and is its one import's.
 }
 
+// The amount was called `used_wh` before channels, and keeps that name so that older data opens.
 pub Reading is store.Row { amount_wh as "used_wh" }
 
 // One row of the curtailment log.
@@ -139,7 +140,7 @@ pub IntervalV1 is store.Row
 pub type Settlement {
   pub readonly intervals: List<Interval>,
   pub readonly reduction_wh: Int,
-  pub readonly channels: Channels = [],
+  pub readonly channels: Channels = [],  // One that was saved before channels has none.
 }
 
 pub Settlement is store.Row
